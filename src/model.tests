@@ -1,0 +1,139 @@
+// A slow model of one process, written from capabilities(7), capset(2) and prctl(2). It has plain
+// Sets, three capabilities, and none of the real rules.
+import ./capabilities { CapSet, Capability }
+import ./credentials { Capset, Change, Credentials }
+import ./secure_bits { SecureBit, SecureBits }
+
+pub type Caps = Set<Capability>
+
+// Generated events use just these capabilities, so that they often name the same one.
+pub data Pick { setpcap: Bool, net_raw: Bool, sys_module: Bool }
+
+pub fn Pick.caps(self) -> Caps {
+  var caps = Set<Capability>()
+  if @setpcap { caps.add(:setpcap) }
+  if @net_raw { caps.add(:net_raw) }
+  if @sys_module { caps.add(:sys_module) }
+  caps
+}
+
+pub fn Pick.real(self) -> CapSet { CapSet.of(@caps().keys()) }
+
+pub data Model {
+  permitted: Caps,
+  effective: Caps,
+  inheritable: Caps,
+  bounding: Caps,
+  ambient: Caps,
+  bits: Set<SecureBit>,
+}
+
+pub type Bits = List<SecureBit> where it.size <= 3
+
+// Any state that a process could be in, once `model` has cut the sets down to fit each other.
+pub data Seed {
+  not_permitted: Pick,
+  not_effective: Pick,
+  not_inheritable: Pick,
+  not_bounding: Pick,
+  ambient: Pick,
+  bits: Bits,
+}
+
+pub fn Seed.model(self) -> Model {
+  all = Pick { setpcap: true, net_raw: true, sys_module: true }.caps()
+  permitted = all.difference(@not_permitted.caps())
+  inheritable = all.difference(@not_inheritable.caps())
+  Model {
+    permitted,
+    effective: permitted.difference(@not_effective.caps()),
+    inheritable,
+    bounding: all.difference(@not_bounding.caps()),
+    ambient: @ambient.caps().intersection(permitted).intersection(inheritable),
+    bits: Set.of(@bits),
+  }
+}
+
+pub fn Model.real(self) -> Credentials {
+  Credentials.of(
+    CapSet.of(@permitted.keys()),
+    CapSet.of(@effective.keys()),
+    CapSet.of(@inheritable.keys()),
+    CapSet.of(@bounding.keys()),
+    CapSet.of(@ambient.keys()),
+    SecureBits.of(@bits.keys()),
+  ) else panic("the model's sets fit each other")
+}
+
+pub type Request =
+  | capset(permitted: Pick, effective: Pick, inheritable: Pick)
+  | drop_bounding(Pick)
+  | drop_ambient(Pick)
+  | raise_ambient(Pick)
+  | securebits(Bits)
+
+pub fn Request.real(self) -> Change {
+  match self {
+    :capset(permitted, effective, inheritable) => :capset(Capset {
+      permitted: permitted.real(),
+      effective: effective.real(),
+      inheritable: inheritable.real(),
+    })
+    :drop_bounding(pick) => :drop_bounding(pick.real())
+    :drop_ambient(pick) => :drop_ambient(pick.real())
+    :raise_ambient(pick) => :raise_ambient(pick.real())
+    :securebits(bits) => :securebits(SecureBits.of(bits))
+  }
+}
+
+const locks: List<(SecureBit, SecureBit)> = [
+  (:noroot, :noroot_locked),
+  (:no_setuid_fixup, :no_setuid_fixup_locked),
+  (:keep_caps, :keep_caps_locked),
+  (:no_cap_ambient_raise, :no_cap_ambient_raise_locked),
+]
+
+// Returns none if the kernel would refuse.
+pub fn Model.after(self, request: Request) -> Model? {
+  var next = copy self
+  has_setpcap = @effective.has(:setpcap)
+  match request {
+    :capset(permitted, effective, inheritable) => {
+      next.permitted = permitted.caps()
+      next.effective = effective.caps()
+      next.inheritable = inheritable.caps()
+      if not has_setpcap and not @inheritable.union(@permitted).has_all(next.inheritable) {
+        return none
+      }
+
+      if not @inheritable.union(@bounding).has_all(next.inheritable) { return none }
+      if not @permitted.has_all(next.permitted) { return none }
+      if not next.permitted.has_all(next.effective) { return none }
+      next.ambient = @ambient.intersection(next.permitted).intersection(next.inheritable)
+    }
+    :drop_bounding(pick) => {
+      if not has_setpcap { return none }
+      next.bounding = @bounding.difference(pick.caps())
+    }
+    :drop_ambient(pick) => next.ambient = @ambient.difference(pick.caps())
+    :raise_ambient(pick) => {
+      if @bits.has(:no_cap_ambient_raise) { return none }
+      for cap in pick.caps() {
+        if not @permitted.has(cap) or not @inheritable.has(cap) { return none }
+        next.ambient.add(cap)
+      }
+    }
+    :securebits(bits) => {
+      next.bits = Set.of(bits)
+      for bit in SecureBit.all {
+        if @bits.has(bit) == bits.has(bit) { continue }
+        if bit != :keep_caps and not has_setpcap { return none }
+        for (setting, lock) in locks {
+          if (bit == setting or bit == lock) and @bits.has(lock) { return none }
+        }
+      }
+    }
+  }
+
+  next
+}
