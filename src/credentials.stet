@@ -1,6 +1,6 @@
 // A process's five sets and security bits, and how each event changes them. The rules are Linux's,
 // as capabilities(7) gives them.
-import ./capabilities { CapSet }
+import ./capabilities { CapSet, no_caps }
 import ./secure_bits { SecureBits }
 
 pub type Credentials {
@@ -30,7 +30,19 @@ pub fn Credentials.of(
 
 pub data Capset { permitted: CapSet, effective: CapSet, inheritable: CapSet }
 
+pub data FileCaps { permitted: CapSet, inheritable: CapSet, is_effective: Bool }
+
+pub data Exec {
+  program: Text,
+  uid: u32,
+  euid: u32,  // after the file's setuid bit has been applied
+  is_setgid: Bool = false,
+  no_new_privs: Bool = false,
+  file: FileCaps? = none,  // Empty sets differ from none, since they clear the ambient set.
+}
+
 pub type Change =
+  | exec(Exec)
   | capset(Capset)
   | drop_bounding(CapSet)
   | drop_ambient(CapSet)
@@ -46,11 +58,22 @@ pub table Refusal         | reason: Str {
   ambient_not_held        | "the capability isn't both permitted and inheritable"
   ambient_forbidden       | "no_cap_ambient_raise is set"
   bit_locked              | "it changes a security bit that's locked"
+  file_caps_withheld      | "the program wouldn't get all of its file's permitted set"
 }
 
 pub fn Credentials.after(self, change: Change) -> Credentials fails Refusal {
-  claim if succeeds { result.permitted.is_within(@permitted) }
+  claim if succeeds and change is not :exec(_) { result.permitted.is_within(@permitted) }
   claim if succeeds { result.bounding.is_within(@bounding) }
+
+  // What's in neither the bounding nor the inheritable set can't come back into any other.
+  claim if succeeds {
+    result.inheritable.is_within(@bounding.union(@inheritable))
+      and result.permitted.without(@permitted).is_within(@bounding.union(@inheritable))
+  }
+
+  claim if succeeds and change is :exec(exec) and exec.no_new_privs {
+    result.permitted.is_within(@permitted)
+  }
 
   // A process that has setpcap can always drop, and loses just what it names.
   claim if change is :drop_bounding(dropped) and @effective.has(:setpcap) {
@@ -58,6 +81,7 @@ pub fn Credentials.after(self, change: Change) -> Credentials fails Refusal {
   }
 
   match change {
+    :exec(exec) => @after_exec(exec)
     :capset(wanted) => @after_capset(wanted)
     :drop_bounding(dropped) => {
       @need_setpcap()
@@ -98,4 +122,46 @@ fn Credentials.after_securebits(self, wanted: SecureBits) -> Credentials {
   // Any process may change keep_caps, by PR_SET_KEEPCAPS.
   if wanted.without(:keep_caps) != @securebits.without(:keep_caps) { @need_setpcap() }
   Credentials { ..self, securebits: wanted }
+}
+
+fn Credentials.after_exec(self, exec: Exec) -> Credentials {
+  // The kernel makes this test even for root.
+  if exec.file is some(file) and file.is_effective {
+    if not file.permitted.is_within(@granted_by_file(file)) { fail Refusal.file_caps_withheld }
+  }
+
+  is_privileged = exec.file is not none or exec.euid != exec.uid or exec.is_setgid
+  ambient = if is_privileged { no_caps } else { @ambient }
+  permitted = @granted_by(exec).union(ambient)
+  is_effective = (exec.file?.is_effective else false) or (@runs_as_root(exec) and exec.euid == 0)
+  Credentials {
+    ..self,
+    permitted,
+    effective: if is_effective { permitted } else { ambient },
+    ambient,
+    securebits: @securebits.without(:keep_caps),
+  }
+}
+
+// What the exec itself puts in the permitted set. The ambient set carries over the rest.
+pub fn Credentials.granted_by(self, exec: Exec) -> CapSet {
+  offered = if @runs_as_root(exec) {
+    @bounding.union(@inheritable)
+  } else if exec.file is some(file) {
+    @granted_by_file(file)
+  } else {
+    no_caps
+  }
+
+  if exec.no_new_privs { offered.intersection(@permitted) } else { offered }
+}
+
+fn Credentials.granted_by_file(self, file: FileCaps) -> CapSet {
+  file.permitted.intersection(@bounding).union(file.inheritable.intersection(@inheritable))
+}
+
+// Whether the exec gets root's treatment. When another user runs a setuid-root file that has
+// capabilities of its own, it gets only those.
+pub fn Credentials.runs_as_root(self, exec: Exec) -> Bool {
+  not @securebits.has(:noroot) and (exec.uid == 0 or (exec.euid == 0 and exec.file is none))
 }

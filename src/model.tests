@@ -1,7 +1,7 @@
 // A slow model of one process, written from capabilities(7), capset(2) and prctl(2). It has plain
 // Sets, three capabilities, and none of the real rules.
 import ./capabilities { CapSet, Capability }
-import ./credentials { Capset, Change, Credentials }
+import ./credentials { Capset, Change, Credentials, Exec, FileCaps }
 import ./secure_bits { SecureBit, SecureBits }
 
 pub type Caps = Set<Capability>
@@ -65,7 +65,34 @@ pub fn Model.real(self) -> Credentials {
   ) else panic("the model's sets fit each other")
 }
 
+pub table User | id: u32 {
+  root         | 0
+  ann          | 1000
+  bo           | 1001
+}
+
+pub data File { permitted: Pick, inheritable: Pick, is_effective: Bool }
+pub data Launch { user: User, setuid_to: User?, is_setgid: Bool, no_new_privs: Bool, file: File? }
+
+pub fn Launch.effective_user(self) -> User { @setuid_to else @user }
+
+fn Launch.real(self) -> Exec {
+  Exec {
+    program: "/bin/x",
+    uid: @user.id,
+    euid: @effective_user().id,
+    is_setgid: @is_setgid,
+    no_new_privs: @no_new_privs,
+    file: @file.map(file => FileCaps {
+      permitted: file.permitted.real(),
+      inheritable: file.inheritable.real(),
+      is_effective: file.is_effective,
+    }),
+  }
+}
+
 pub type Request =
+  | exec(Launch)
   | capset(permitted: Pick, effective: Pick, inheritable: Pick)
   | drop_bounding(Pick)
   | drop_ambient(Pick)
@@ -74,6 +101,7 @@ pub type Request =
 
 pub fn Request.real(self) -> Change {
   match self {
+    :exec(launch) => :exec(launch.real())
     :capset(permitted, effective, inheritable) => :capset(Capset {
       permitted: permitted.real(),
       effective: effective.real(),
@@ -98,6 +126,7 @@ pub fn Model.after(self, request: Request) -> Model? {
   var next = copy self
   has_setpcap = @effective.has(:setpcap)
   match request {
+    :exec(launch) => return @after_exec(launch)
     :capset(permitted, effective, inheritable) => {
       next.permitted = permitted.caps()
       next.effective = effective.caps()
@@ -135,5 +164,47 @@ pub fn Model.after(self, request: Request) -> Model? {
     }
   }
 
+  next
+}
+
+// What the formula in capabilities(7) gives before the ambient set is added, and the effective bit.
+pub fn Model.exec_grant(self, launch: Launch) -> (Caps, Bool)? {
+  var file_permitted = Set<Capability>(), file_inheritable = Set<Capability>(), is_effective = false
+  if launch.file is some(file) {
+    file_permitted = file.permitted.caps()
+    file_inheritable = file.inheritable.caps()
+    is_effective = file.is_effective
+  }
+
+  for cap in file_permitted {
+    is_obtained = @bounding.has(cap) or (@inheritable.has(cap) and file_inheritable.has(cap))
+    if is_effective and not is_obtained { return none }
+  }
+
+  is_real_root = launch.user == :root
+  is_effective_root = launch.effective_user() == :root
+  is_exception = is_effective_root and not is_real_root and launch.file is not none
+  if (is_real_root or is_effective_root) and not is_exception and not @bits.has(:noroot) {
+    file_permitted = Set.of(Capability.all)
+    file_inheritable = Set.of(Capability.all)
+    if is_effective_root { is_effective = true }
+  }
+
+  var granted =
+    @inheritable.intersection(file_inheritable).union(file_permitted.intersection(@bounding))
+  if launch.no_new_privs { granted.retain(cap => @permitted.has(cap)) }
+  (granted, is_effective)
+}
+
+fn Model.after_exec(self, launch: Launch) -> Model? {
+  (granted, is_effective) = try @exec_grant(launch)
+  var next = copy self
+  if launch.file is not none or launch.effective_user() != launch.user or launch.is_setgid {
+    next.ambient = Set()
+  }
+
+  next.permitted = granted.union(next.ambient)
+  next.effective = if is_effective { next.permitted } else { next.ambient }
+  next.bits.swap_remove(:keep_caps)
   next
 }
