@@ -1,0 +1,44 @@
+import ./samples { plan_of }
+
+// Gives each process's lines in the order of their turns, or what's wrong with the trace.
+fn planned(lines: Str) -> Text {
+  plan = plan_of(lines.split_text("; ").list()) catch e { return "{e.line}: {e.problem}" }
+  plan.scripts.map(script => "{script.pid}: {script.events.map(event => event.line)}").join(", ")
+}
+
+test "lines may come in any order" {
+  expect planned("3 2 1 exit; 2 1 3 exit; 1 1 2 fork 2; 0 1 1 root") == "1: [4, 3, 2], 2: [3, 1]"
+}
+
+test "at one time, a birth is first, an exit is last, and the rest go by thread and number" {
+  expect planned("0 1/2 1 exit; 0 1/4 1 fork 7; 0 1/3 2 fork 6; 0 1/3 1 fork 5; 0 1/9 1 root")
+    == "1: [5, 4, 3, 2, 1], 5: [4], 6: [3], 7: [2]"
+  expect planned("0 2 1 exit; 0 5 2 fork 2; 0 5 1 root") == "2: [2, 1], 5: [3, 2]"
+}
+
+test "a pid can be used again after its exit" {
+  expect planned("0 1 1 root; 1 1 2 fork 2; 2 2 1 exit; 3 1 3 fork 2; 3 2 1 exit")
+    == "1: [1, 2, 4], 2: [2, 3], 2: [4, 5]"
+}
+
+test "each thread gets its own turns" {
+  expect plan_of(["0 1 1 root", "1 1/5 1 fork 2", "2 1 2 exit", "2 2 1 exit"]).threads == [
+    Thread { process: 0, turns: [0, 2] },
+    Thread { process: 0, turns: [1] },
+    Thread { process: 1, turns: [1] },
+  ]
+}
+
+test planned {
+  "0 1 1 exit"                             => "1: process 1 hasn't been started or forked by this time"
+  "0 1 1 root; 5 1 2 fork 2; 4 2 1 exit"   => "3: process 2 hasn't been started or forked by this time"
+  "0 1 1 root; 1 1 3 exit"                 => "2: thread 1/1 should be at event 2, not 3"
+  "0 1 1 root; 1 1 2 fork 2; 2 1 2 fork 3" => "3: thread 1/1 should be at event 3, not 2"
+  "0 1 1 root; 2 1 2 fork 2; 1 1 3 fork 3" => "3: thread 1/1 should be at event 2, not 3"
+  "0 1 1 root; 1 1/2 2 exit"               => "2: thread 1/2 should be at event 1, not 2"
+  "0 1 1 root; 1 1 2 exit; 2 1/2 1 fork 3" => "3: process 1 has already exited, at line 2"
+  "0 1 1 root; 1 1 1 root"                 => "2: process 1, from line 1, hasn't exited before this time"
+  "0 1 1 root; 0 2 1 root; 1 1 2 fork 2"   => "3: process 2, from line 2, hasn't exited before this time"
+  "0 1 1 fork 1"                           => "1: process 1 doesn't descend from one that has a start"
+  "0 1 1 fork 2; 0 2 1 fork 1"             => "2: process 1 doesn't descend from one that has a start"
+}
