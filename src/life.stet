@@ -1,0 +1,92 @@
+// The history of one process: its state after each of its events.
+import ./capabilities { CapSet, Capability }
+import ./credentials { Credentials, Exec, Refusal }
+import ./events { Event }
+
+pub type Source = start | root | file
+
+// An event that put capabilities in a permitted set. It may be an ancestor's.
+pub data Grant { capabilities: CapSet, source: Source, program: Text, event: Frozen<Event> }
+
+// What the latest exec left. The first of the grants that has a capability is the one that gave it.
+pub data Image { program: Text, grants: List<Grant> }
+
+// All that a fork hands to the child.
+pub data State { credentials: Credentials, image: Frozen<Image> }
+
+pub fn State.at_start(event: Frozen<Event>, program: Str, credentials: Credentials) -> State {
+  grant = Grant { capabilities: credentials.permitted, source: :start, program, event }
+  State { credentials, image: Frozen.of(Image { program, grants: [grant] }) }
+}
+
+// Returns none if the capability isn't permitted.
+pub fn State.grant_of(self, capability: Capability) -> read Grant? {
+  if not @credentials.permitted.has(capability) { return none }
+  @image.grants.first_where(grant => grant.capabilities.has(capability))
+    else panic("whatever is permitted has been granted")
+}
+
+fn State.after(self, event: Frozen<Event>) -> State fails Refusal {
+  :change(change) = event.action else return self
+  credentials = @credentials.after(change)
+  image = if change is :exec(exec) {
+    Frozen.of(@image_after(event, exec, credentials.ambient))
+  } else {
+    @image
+  }
+
+  State { credentials, image }
+}
+
+// What the exec doesn't grant itself is carried by the ambient set, and keeps its earlier grant.
+fn State.image_after(self, event: Frozen<Event>, exec: Exec, ambient: CapSet) -> Image {
+  granted = @credentials.granted_by(exec)
+  source: Source = if @credentials.runs_as_root(exec) { :root } else { :file }
+  var grants: List<Grant> = [Grant { capabilities: granted, source, program: exec.program, event }]
+  for earlier in @image.grants {
+    carried = earlier.capabilities.intersection(ambient).without(granted)
+    if not carried.is_empty() { grants.push(Grant { ..earlier, capabilities: carried }) }
+  }
+
+  Image { program: exec.program, grants }
+}
+
+pub data Step { event: Frozen<Event>, state: State, refusal: Refusal? = none }
+
+// It has no steps until the process is born.
+pub type Life { pub readonly steps: List<Step> = [] }
+  // Whatever has left the bounding set stays out of it.
+  claim every later in 0..@steps.size {
+    every earlier in 0..later {
+      @steps[later].state.credentials.bounding.is_within(@steps[earlier].state.credentials.bounding)
+    }
+  }
+
+pub fn Life.new() -> Life { Life {} }
+
+pub fn Life.step_count(self) -> Int { @steps.size }
+
+pub fn Life.state(self) -> State { @steps[@steps.size - 1].state }
+
+pub fn Life.begin(edit self, event: Frozen<Event>, state: State) {
+  require @steps.is_empty()
+  claim @steps.size == 1 and @steps[0].state.credentials == state.credentials
+
+  @steps.push(Step { event, state })
+}
+
+// An event that the kernel would have refused is recorded too, and changes nothing.
+pub fn Life.apply(edit self, event: Frozen<Event>) {
+  require not @steps.is_empty()
+  claim @steps.size == old @steps.size + 1
+  claim if event.action is not :change(:exec(_)) {
+    @state().credentials.permitted.is_within((old self).state().credentials.permitted)
+  }
+
+  before = @state()
+  step = Step { event, state: before.after(event) } catch refusal {
+    Step { event, state: before, refusal }
+  }
+
+  @steps.push(step)
+}
