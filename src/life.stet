@@ -64,8 +64,6 @@ pub type Life { pub readonly steps: List<Step> = [] }
 
 pub fn Life.new() -> Life { Life {} }
 
-pub fn Life.step_count(self) -> Int { @steps.size }
-
 pub fn Life.state(self) -> State { @steps[@steps.size - 1].state }
 
 pub fn Life.begin(edit self, event: Frozen<Event>, state: State) {
