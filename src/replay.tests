@@ -1,4 +1,6 @@
+import ./events
 import ./samples { plan_of }
+import ./stories { Record, Story, host_after, text_of }
 
 // What each process's bounding set ends as.
 fn final_bounding(lines: [Str]) -> List<Text> {
@@ -30,3 +32,29 @@ test "a child has the drops that other threads made before its fork, and no late
 }
 
 test "an empty trace has no processes" { expect final_bounding([]) == [] }
+
+fn plan_for(records: [Record]) -> Plan { Plan.of(events.parse(text_of(records))) }
+
+test "every step of every process agrees with the model" (story: Story) {
+  records = story.records()
+  processes = replay(plan_for(records))
+  host = host_after(records)
+  expect processes.size == host.histories.size
+
+  for _, history in host.histories {
+    process = processes.first_where(each => each.steps[0].event.line == history[0].record.line)
+      else panic("a process is missing")
+    expect Int(process.pid) == history[0].pid
+    expect process.steps.map(step => step.event.line) == history.map(each => each.record.line)
+
+    for at, step in process.steps {
+      expected = history[at]
+      expect step.state.credentials == expected.model.real()
+      expect step.state.image.program == expected.program
+      expect (step.refusal is not none) == expected.is_refused
+      for cap in expected.model.permitted {
+        expect step.state.grant_of(cap)?.event.line == expected.granted_at.get(cap)
+      }
+    }
+  }
+}

@@ -1,0 +1,180 @@
+// Generated traces of a whole host, and a model that applies their events one at a time.
+import random
+import ./capabilities { Capability }
+import ./model { Caps, Model, Request, Seed }
+import ./secure_bits { SecureBit }
+
+pub type Deed = start(Seed) | fork | ask(Request) | exit
+pub type ThreadId = Int where 1 <= it <= 3
+
+// `who` picks one of the running processes.
+pub data Move { who: u8, tid: ThreadId, is_later: Bool, deed: Deed }
+pub type Moves = List<Move> where it.size <= 24
+pub data Story { first: Seed, moves: Moves, shuffle: u8 }
+
+// Processes are numbered in the order in which the story makes them.
+pub data Record {
+  line: Int = 0,
+  time: Int,
+  process: Int,
+  pid: Int,
+  tid: Int,
+  sequence: Int,
+  deed: Deed,
+  child: Int = 0,
+  child_pid: Int = 0,
+}
+
+// Returns the records in the order of their lines, which is shuffled.
+pub fn Story.records(self) -> List<Record> {
+  var records = List<Record>(), pids = List<Int>(), exits = Map<Int, Int>(), time = 0
+  opening: List<Move> = [Move { who: 0, tid: 1, is_later: false, deed: :start(@first) }]
+  for move in opening + @moves {
+    if move.is_later { time += 1 }
+
+    // Pids count down, so a child's is often below its parent's, and are used again after an exit.
+    var fresh = 99
+    born = List.filled_by(pids.size, at => at)
+    while born.any(at => pids[at] == fresh and (exits.get(at) else time) >= time) { fresh -= 1 }
+
+    running = born.filter(at => not exits.has(at))
+    is_start = move.deed is :start(_)
+    if running.is_empty() and not is_start { continue }
+    process = if is_start { pids.size } else { running[Int(move.who) % running.size] }
+    child = pids.size
+    if move.deed is :start(_) | :fork { pids.push(fresh) }
+    if move.deed is :exit { exits[process] = time }
+
+    sequence = records.count(each => each.process == process and each.tid == move.tid) + 1
+    pid = pids[process]
+    records.push(Record {
+      time,
+      process,
+      pid,
+      tid: move.tid,
+      sequence,
+      deed: move.deed,
+      child,
+      child_pid: fresh,
+    })
+  }
+
+  var rng = random.new(u64(@shuffle))
+  rng.shuffle(edit records)
+  for at, edit record in records { record.line = at + 1 }
+  records
+}
+
+pub fn text_of(records: [Record]) -> Text {
+  records
+    .map(each => "{each.time} {each.pid}/{each.tid} {each.sequence} {each.action()}\n")
+    .join("")
+}
+
+pub fn Record.program(self) -> Text { "/bin/p{@line}" }
+
+fn Record.action(self) -> Text {
+  match @deed {
+    :start(seed) => {
+      model = seed.model()
+      "start {@program()} {three_sets(model.permitted, model.effective, model.inheritable)} "
+        + "bounding={names(model.bounding)} ambient={names(model.ambient)} "
+        + "securebits={bit_names(model.bits.keys())}"
+    }
+    :fork => "fork {@child_pid}"
+    :exit => "exit"
+    :ask(:exec(launch)) => {
+      var text = "exec {@program()} uid={launch.user.id} euid={launch.effective_user().id}"
+      if launch.is_setgid { text += " setgid" }
+      if launch.no_new_privs { text += " no_new_privs" }
+      if launch.file is some(file) {
+        text += " file_permitted={names(file.permitted.caps())}"
+        text += " file_inheritable={names(file.inheritable.caps())}"
+        if file.is_effective { text += " file_effective" }
+      }
+
+      text
+    }
+    :ask(:capset(permitted, effective, inheritable)) =>
+      "capset {three_sets(permitted.caps(), effective.caps(), inheritable.caps())}"
+    :ask(:drop_bounding(pick)) => "drop bounding {names(pick.caps())}"
+    :ask(:drop_ambient(pick)) => "drop ambient {names(pick.caps())}"
+    :ask(:raise_ambient(pick)) => "raise ambient {names(pick.caps())}"
+    :ask(:securebits(bits)) => "securebits {bit_names(bits)}"
+  }
+}
+
+fn three_sets(permitted: Caps, effective: Caps, inheritable: Caps) -> Text {
+  "permitted={names(permitted)} effective={names(effective)} inheritable={names(inheritable)}"
+}
+
+pub fn names(caps: Caps) -> Text {
+  if caps.is_empty() { return "none" }
+  Capability.all.filter(cap => caps.has(cap)).map(cap => cap.name).join(",")
+}
+
+fn bit_names(bits: [SecureBit]) -> Text {
+  if bits.is_empty() { "none" } else { bits.map(bit => bit.name).join(",") }
+}
+
+// A process just after one of its events. `granted_at` has the line that granted each capability.
+pub data Snapshot {
+  record: Record,
+  pid: Int,
+  model: Model,
+  program: Text,
+  granted_at: Map<Capability, Int>,
+  is_refused: Bool = false,
+}
+
+pub data Host { histories: Map<Int, List<Snapshot>> = Map() }
+
+pub fn Host.latest(self, process: Int) -> Snapshot? { (try @histories.get(process)).last() }
+
+pub fn Host.apply(edit self, record: Record) {
+  if record.deed is :start(seed) {
+    model = seed.model()
+    granted_at = Map.of(model.permitted.keys(), cap => (cap, record.line))
+    first = Snapshot { record, pid: record.pid, model, program: record.program(), granted_at }
+    @histories[record.process] = [first]
+    return
+  }
+
+  before = @latest(record.process) else panic("the process has been born")
+  var now = Snapshot { ..before, record, is_refused: false }
+  if record.deed is :fork {
+    @histories[record.child] = [Snapshot { ..now, pid: record.child_pid }]
+  }
+
+  if record.deed is :ask(request) {
+    if before.model.after(request) is some(model) {
+      now.model = model
+    } else {
+      now.is_refused = true
+    }
+
+    if request is :exec(launch) and before.model.exec_grant(launch) is some((granted, _)) {
+      now.program = record.program()
+      for cap in granted { now.granted_at[cap] = record.line }
+    }
+  }
+
+  @histories.get_or_insert(record.process, []).push(now)
+}
+
+// Applies the records in the order that README.md gives.
+pub fn host_after(records: [Record]) -> Host {
+  var host = Host {}
+  in_order = records.sorted_by(
+    each => (
+      each.time,
+      each.process,
+      each.deed is not :start(_),
+      each.deed is :exit,
+      each.tid,
+      each.sequence,
+    )
+  )
+  for record in in_order { host.apply(record) }
+  host
+}
