@@ -1,6 +1,8 @@
+import concurrency_check { Call, Timing }
+import ./credentials { Credentials }
 import ./events
 import ./samples { plan_of }
-import ./stories { Record, Story, host_after, text_of }
+import ./stories { Host, Record, Story, host_after, text_of }
 
 // What each process's bounding set ends as.
 fn final_bounding(lines: [Str]) -> List<Text> {
@@ -56,5 +58,121 @@ test "every step of every process agrees with the model" (story: Story) {
         expect step.state.grant_of(cap)?.event.line == expected.granted_at.get(cap)
       }
     }
+  }
+}
+
+// This goes by the sets' members, so that it doesn't share `is_within` with the code.
+fn has_nested_sets(credentials: Credentials) -> Bool {
+  permitted = credentials.permitted.members()
+  credentials.effective.members().all(cap => permitted.has(cap))
+    and credentials.ambient.members()
+      .all(cap => permitted.has(cap) and credentials.inheritable.has(cap))
+}
+
+// Checks the latest step of each process, and that no fork is half done.
+fn keeps_the_rules(plan: Plan) -> Bool {
+  for process, script in plan.scripts {
+    steps = Lives.steps(process)
+    latest = steps.last() else continue
+    now = latest.state.credentials
+    if not has_nested_sets(now) { return false }
+
+    for turn in 1..script.events.size {
+      child = plan.child_of(script.events[turn].value) else continue
+      inherited = Lives.steps(child).first()?.state
+      if inherited != steps.get(turn)?.state { return false }
+    }
+
+    before = (steps.get(steps.size - 2) else continue).state.credentials
+    if not now.bounding.members().all(cap => before.bounding.has(cap)) { return false }
+    has_gained = now.permitted.members().any(cap => not before.permitted.has(cap))
+    if has_gained and latest.event.action is not :change(:exec(_)) { return false }
+  }
+
+  true
+}
+
+fn replay_under_watch(plan: Plan) {
+  with Lives = LifeTable.new(plan) {
+    always(() => keeps_the_rules(plan), () => run_threads(plan))
+    for process, script in plan.scripts { expect Lives.step_count(process) == script.events.size }
+  }
+}
+
+test "the rules hold at every moment of a generated replay" (story: Story) {
+  replay_under_watch(plan_for(story.records()))
+}
+
+test "the rules hold at every moment while threads fork and change one process at the same time" {
+  plan = plan_of([
+    "0 1 1 root",
+    "0 1 2 capset permitted=all effective=all inheritable=kill,bpf",
+    "0 1 3 raise ambient kill,bpf",
+    "1 1/2 1 fork 10",
+    "1 1/3 1 capset permitted=kill,setpcap effective=setpcap inheritable=kill",
+    "1 1/4 1 fork 11",
+    "1 1/5 1 drop bounding sys_module",
+    "1 1/6 1 securebits noroot",
+    "1 1/7 1 fork 12",
+    "1 10 1 exec /a uid=7",
+    "1 11 1 exec /b uid=0",
+    "1 11/2 1 fork 13",
+    "1 12 1 exec /c uid=0 file_permitted=sys_module,chown",
+    "1 13 1 capset permitted=none effective=none inheritable=none",
+  ])
+  simulate(only: [], () => replay_under_watch(plan))
+}
+
+// What an event left in its process, and what its child began with if it's a fork.
+data Outcome { own: Credentials, child: Credentials? }
+
+// The model's host, and the records that it hasn't applied yet.
+data Progress { host: Host, left: List<Record> }
+
+// This asks only what the trace records, so it lets events with the same time go in either order.
+fn Progress.allows(self, record: Record) -> Bool {
+  is_born = record.deed is :start(_) or @host.latest(record.process) is not none
+  is_born
+    and not @left.any(
+      other => other.process == record.process
+        and other != record
+        and (other.time < record.time
+          or (other.tid == record.tid and other.sequence < record.sequence)
+          or record.deed is :exit)
+    )
+}
+
+fn fits(edit progress: Progress, call: Call<Record, Outcome>) -> Bool {
+  record = call.request
+  if not progress.allows(record) { return false }
+  progress.left.retain(other => other != record)
+  progress.host.apply(record)
+
+  own = progress.host.latest(record.process)?.model.real() else return false
+  call.result == Outcome { own, child: if record.deed is :fork { own } else { none } }
+}
+
+// Takes a thread's turns with random pauses between them, and records each as a call.
+fn calls_of(plan: Plan, records: [Record], thread: Thread) -> List<Call<Record, Outcome>> {
+  thread.turns.map(turn => {
+    event = plan.scripts[thread.process].events[turn]
+    concurrency_check.call(records[event.line - 1], Timing { gaps: [0s, 1ms, 20ms] }, _ => {
+      own = take_turn(plan, thread.process, turn) catch _ { panic("nothing cancels the replay") }
+      child = plan.child_of(event.value).map(born => Lives.steps(born)[0].state.credentials)
+      Outcome { own: own.credentials, child }
+    })
+  })
+}
+
+test "concurrent threads get the results of some sequential order of the trace" (story: Story) {
+  records = story.records()
+  plan = plan_for(records)
+  with Lives = LifeTable.new(plan) {
+    calls =
+      concurrency_check.merge(tasks.map(plan.threads, thread => calls_of(plan, records, thread)))
+    expect calls.size == records.size and calls.all(call => call.result is not none)
+
+    first = Progress { host: Host {}, left: records }
+    expect concurrency_check.find_violation(first, calls, fits) is none
   }
 }
