@@ -28,6 +28,18 @@ pub fn Credentials.of(
   Credentials { permitted, effective, inheritable, bounding, ambient, securebits }
 }
 
+pub type SetName = permitted | effective | inheritable | bounding | ambient
+
+pub fn Credentials.set(self, name: SetName) -> CapSet {
+  match name {
+    :permitted => @permitted
+    :effective => @effective
+    :inheritable => @inheritable
+    :bounding => @bounding
+    :ambient => @ambient
+  }
+}
+
 pub data Capset { permitted: CapSet, effective: CapSet, inheritable: CapSet }
 
 pub data FileCaps { permitted: CapSet, inheritable: CapSet, is_effective: Bool }

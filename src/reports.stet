@@ -1,0 +1,55 @@
+// The text that each command prints.
+import ./capabilities { no_caps }
+import ./credentials { SetName }
+import ./events { Event, Time, time_text }
+import ./life { Grant, State }
+import ./queries
+import ./replay { Process }
+
+// With no time, this shows the end of the trace.
+pub fn show(processes: [Process], at: Time?, pid: u32?) -> Text {
+  var blocks = List<Text>()
+  for process in processes {
+    if pid is some(wanted) and process.pid != wanted { continue }
+    time = at else process.steps[process.steps.size - 1].event.time
+    if queries.state_at(process.steps, time) is some(state) {
+      blocks.push(describe(process, state))
+    }
+  }
+
+  blocks.join("\n")
+}
+
+fn describe(process: Process, state: State) -> Text {
+  birth = process.steps[0].event
+  origin = if birth.action is :fork(_) { "forked by {birth.pid}" } else { "first seen" }
+  var text = "process {process.pid} {state.image.program}, {origin} {when(birth.value)}\n"
+  for name in SetName.all {
+    text.add(field(name.name, state.credentials.set(name).text()))
+  }
+
+  text.add(field("securebits", state.credentials.securebits.text()))
+
+  for grant in state.image.grants {
+    held = grant.capabilities.intersection(state.credentials.permitted)
+    if held != no_caps {
+      text.add(field("granted", "{held.text()} by {grantor(grant)}"))
+    }
+  }
+
+  text
+}
+
+fn field(name: Str, value: Str) -> Text { "  {name.pad_end(12)} {value}\n" }
+
+fn grantor(grant: Grant) -> Text {
+  how = match grant.source {
+    :start => "start of {grant.program}"
+    :root => "exec of {grant.program} as root"
+    :file => "exec of {grant.program} with file capabilities"
+  }
+
+  "{how} in {grant.event.pid} {when(grant.event.value)}"
+}
+
+fn when(event: Event) -> Text { "at {time_text(event.time)} (line {event.line})" }
