@@ -2,6 +2,8 @@
 import cli
 import io
 import system
+import ./capabilities { read_capability }
+import ./credentials { SetName }
 import ./events { BadTrace, Time }
 import ./plan { Plan }
 import ./replay { Process, replay }
@@ -10,13 +12,20 @@ import ./reports
 // Replays a trace of fork, exec, capset and drop events. A TRACE of - is standard input.
 type Command =
   | show(trace: cli.FileOrDash, Show)  // print each running process's sets, and what granted them
+  | who(capability: Text, trace: cli.FileOrDash, Who)  // list who held a capability, and when
 
 data Show {
   at: Time?,  // the moment to show, in place of the end of the trace
   pid: u32?,  // show only this process
 }
 
+data Who {
+  after: Time?,               // leave out those who lost it before this time
+  set: SetName = :permitted,  // the set to look in
+}
+
 Command is cli.Cli
+Who is cli.Cli { after as "--after TIME", set as "--set" }
 Show is cli.Cli { at as "--at TIME", pid as "--pid PID" }
 
 fn load(trace: cli.FileOrDash) -> List<Process> {
@@ -27,6 +36,11 @@ fn load(trace: cli.FileOrDash) -> List<Process> {
 fn answer(command: Command) -> Text {
   match command {
     :show(trace, show) => reports.show(load(trace), show.at, show.pid)
+    :who(name, trace, who) => {
+      capability =
+        read_capability(name) else fail cli.invalid("capreplay", "{name} isn't a capability")
+      reports.who(load(trace), who.set, capability, who.after)
+    }
   }
 }
 
@@ -34,6 +48,7 @@ fn main() -> u8 {
   command = cli.read<Command>("capreplay") catch e { return cli.report(e) }
   output = answer(command) catch e {
     return match e {
+      cli.Error(mistake) => cli.report(mistake)
       BadTrace(bad) => complain(2, "line {bad.line}: {bad.problem}")
       io.Error(reason) => complain(2, "{reason}")
       NoAnswer(_) => complain(3, "the replay was interrupted")

@@ -76,3 +76,20 @@ test "a reader that goes away ends the tool with 141" with scenarios {
     expect process.wait_for_exit(1m) == 141
   })
 }
+
+test "who lists those who could load kernel modules after a time" with scenarios {
+  with_tool(() => {
+    expect run_command("who CAP_SYS_MODULE host --after 7.5") == prints("""
+      PID  FROM  UNTIL  EFFECTIVE  PROGRAM              GRANTED BY
+      100  0     end    yes        /usr/bin/containerd  start of /usr/bin/containerd in 100 at 0 (line 4)
+      310  7.1   7.5    yes        /usr/bin/sudo        exec of /usr/bin/sudo as root in 310 at 7.1 (line 23)
+      311  7.2   end    yes        /usr/bin/sudo        exec of /usr/bin/sudo as root in 310 at 7.1 (line 23)
+      400  9     9.2    yes        /usr/bin/containerd  start of /usr/bin/containerd in 100 at 0 (line 4)
+      """)
+    expect not run_command("who sys_module host --after 7.500000001").stdout.contains("\n310 ")
+    expect run_command("who sys_module host --set bounding").stdout
+      .contains("\n300  2.2   end    no ")
+    expect run_command("who sys_module host --set ambient") == CommandResult {}
+    expect run_command("who fly host") == refuses(`"fly" isn't a capability (see --help)`)
+  })
+}

@@ -1,4 +1,6 @@
 // The questions that can be asked of a replayed process.
+import ./capabilities { Capability }
+import ./credentials { SetName }
 import ./events { Time }
 import ./life { State, Step }
 
@@ -7,4 +9,70 @@ import ./life { State, Step }
 pub fn state_at(steps: [Step], time: Time) -> State? {
   step = try steps.last_where(step => step.event.time <= time)
   if step.event.action is :exit { none } else { step.state }
+}
+
+// The steps from `first` to just before `end`. The step at `end`, if there is one, ended the span.
+pub data Span { first: Int, end: Int }
+
+// Returns the spans in which the process has the capability in that set. A new one begins at each
+// exec, and whenever the capability becomes or stops being permitted or effective.
+pub fn holdings(steps: [Step], name: SetName, capability: Capability) -> List<Span> {
+  // Every step at which the process has it is in a span, and no other step is.
+  claim every at in 0..steps.size {
+    if holds(steps[at], name, capability) {
+      any span in result { span.first <= at < span.end }
+    }
+  }
+
+  claim every span in result {
+    0 <= span.first < span.end <= steps.size
+      and every at in span.first..span.end { holds(steps[at], name, capability) }
+  }
+
+  var spans = List<Span>()
+  for at, step in steps {
+    invariant every done in 0..at {
+      if holds(steps[done], name, capability) {
+        any span in spans { span.first <= done < span.end }
+      }
+    }
+
+    invariant every span in spans {
+      0 <= span.first < span.end <= at
+        and every done in span.first..span.end { holds(steps[done], name, capability) }
+    }
+
+    if not holds(step, name, capability) { continue }
+    if edit spans.last() is some(open)
+        and open.end == at
+        and continues(steps[at - 1], step, capability) {
+      open.end = at + 1
+    } else {
+      spans.push(Span { first: at, end: at + 1 })
+    }
+  }
+
+  spans
+}
+
+fn holds(step: Step, name: SetName, capability: Capability) -> Bool {
+  step.event.action is not :exit and step.state.credentials.set(name).has(capability)
+}
+
+fn continues(before: Step, step: Step, capability: Capability) -> Bool {
+  was = before.state.credentials
+  now = step.state.credentials
+  has_new_program = step.event.action is :change(:exec(_)) and step.refusal is none
+  not has_new_program
+    and was.permitted.has(capability) == now.permitted.has(capability)
+    and was.effective.has(capability) == now.effective.has(capability)
+}
+
+// Returns none if it lasts to the end of the trace.
+pub fn Span.until(self, steps: [Step]) -> Time? { steps.get(@end)?.event.time }
+
+// A span that ends at `time` counts, since the process may have used it within that clock tick.
+pub fn Span.reaches(self, steps: [Step], time: Time) -> Bool {
+  until = @until(steps) else return true
+  until >= time
 }

@@ -1,8 +1,9 @@
 // The text that each command prints.
-import ./capabilities { no_caps }
+import unicode
+import ./capabilities { Capability }
 import ./credentials { SetName }
 import ./events { Event, Time, time_text }
-import ./life { Grant, State }
+import ./life { Grant, State, Step }
 import ./queries
 import ./replay { Process }
 
@@ -32,7 +33,7 @@ fn describe(process: Process, state: State) -> Text {
 
   for grant in state.image.grants {
     held = grant.capabilities.intersection(state.credentials.permitted)
-    if held != no_caps {
+    if not held.is_empty() {
       text.add(field("granted", "{held.text()} by {grantor(grant)}"))
     }
   }
@@ -41,6 +42,33 @@ fn describe(process: Process, state: State) -> Text {
 }
 
 fn field(name: Str, value: Str) -> Text { "  {name.pad_end(12)} {value}\n" }
+
+pub fn who(processes: [Process], name: SetName, capability: Capability, after: Time?) -> Text {
+  var rows = List<List<Text>>()
+  for process in processes {
+    for span in queries.holdings(process.steps, name, capability) {
+      if after is some(time) and not span.reaches(process.steps, time) { continue }
+      Step { event, state, .. } = process.steps[span.first]
+      rows.push([
+        "{process.pid}",
+        time_text(event.time),
+        span.until(process.steps).map(time => time_text(time)) else "end",
+        if state.credentials.effective.has(capability) { "yes" } else { "no" },
+        state.image.program,
+        state.grant_of(capability).map(grant => grantor(grant)) else "-",
+      ])
+    }
+  }
+
+  tabulate(["PID", "FROM", "UNTIL", "EFFECTIVE", "PROGRAM", "GRANTED BY"], rows)
+}
+
+// With no rows, there's no heading either.
+fn tabulate(take heading: List<Text>, take rows: List<List<Text>>) -> Text {
+  if rows.is_empty() { return "" }
+  rows.insert(0, heading)
+  unicode.format_table(rows, [])
+}
 
 fn grantor(grant: Grant) -> Text {
   how = match grant.source {

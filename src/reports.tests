@@ -1,0 +1,54 @@
+// These compare the reports on generated traces with what the model's histories say.
+import ./events
+import ./model { Caps, Model }
+import ./plan { Plan }
+import ./replay { replay }
+import ./stories { Snapshot, Story, host_after, text_of }
+
+fn replayed(story: Story) -> List<Process> {
+  replay(Plan.of(events.parse(text_of(story.records()))))
+}
+
+fn set_in(model: Model, name: SetName) -> Caps {
+  match name {
+    :permitted => model.permitted
+    :effective => model.effective
+    :inheritable => model.inheritable
+    :bounding => model.bounding
+    :ambient => model.ambient
+  }
+}
+
+// A table's rows without its heading, each as its first columns and its last word.
+fn rows_of(report: Str, columns: Int) -> List<Text> {
+  rows = report.lines().map(line => line.words().list()).filter(words => words[0] != "PID")
+  rows.map(words => "{words[..columns].join(" ")} {words[words.size - 1]}").sorted()
+}
+
+// What `who` would say of this moment, after the times.
+fn holding_in(snapshot: Snapshot, name: SetName) -> Text? {
+  model = snapshot.model
+  if snapshot.record.deed is :exit or not set_in(model, name).has(:sys_module) { return none }
+  effective = if model.effective.has(:sys_module) { "yes" } else { "no" }
+  grant = if model.permitted.has(:sys_module) { "{snapshot.granted_at[:sys_module]})" } else { "-" }
+  "{effective} {snapshot.program} {grant}"
+}
+
+type Tick = Int where 0 <= it <= 8
+
+test "who agrees with the model" (story: Story, name: SetName, after: Tick) {
+  var expected = List<Text>()
+  for _, history in host_after(story.records()).histories {
+    for at, snapshot in history {
+      holding = holding_in(snapshot, name) else continue
+      if at > 0 and holding_in(history[at - 1], name) == holding { continue }
+      lost = history[at..].first_where(later => holding_in(later, name) != holding)?.record.time
+      if lost is some(time) and time < after { continue }
+      until = lost.map(time => "{time}") else "end"
+      expected.push("{snapshot.pid} {snapshot.record.time} {until} {holding}")
+    }
+  }
+
+  report = who(replayed(story), name, :sys_module, Time.read("{after}"))
+  expect rows_of(report, 5) == expected.sorted()
+}
