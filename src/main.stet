@@ -13,6 +13,7 @@ import ./reports
 type Command =
   | show(trace: cli.FileOrDash, Show)  // print each running process's sets, and what granted them
   | who(capability: Text, trace: cli.FileOrDash, Who)  // list who held a capability, and when
+  | grew(trace: cli.FileOrDash)  // list every step where a set grew
 
 data Show {
   at: Time?,  // the moment to show, in place of the end of the trace
@@ -41,6 +42,7 @@ fn answer(command: Command) -> Text {
         read_capability(name) else fail cli.invalid("capreplay", "{name} isn't a capability")
       reports.who(load(trace), who.set, capability, who.after)
     }
+    :grew(trace) => reports.grew(load(trace))
   }
 }
 

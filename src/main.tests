@@ -93,3 +93,18 @@ test "who lists those who could load kernel modules after a time" with scenarios
     expect run_command("who fly host") == refuses(`"fly" isn't a capability (see --help)`)
   })
 }
+
+test "grew lists each step where a set grew, in order of time" with scenarios {
+  with_tool(() => {
+    expect run_command("grew host") == prints("""
+      TIME  PID  LINE  EVENT   PROGRAM              SET          GAINED
+      1.2   200  12    capset  /usr/bin/containerd  inheritable  net_bind_service
+      1.3   200  13    raise   /usr/bin/containerd  ambient      net_bind_service
+      1.4   200  14    exec    /usr/sbin/nginx      effective    net_bind_service
+      5.1   210  16    exec    /bin/ping            permitted    net_raw
+      5.1   210  16    exec    /bin/ping            effective    net_raw
+      7.1   310  23    exec    /usr/bin/sudo        permitted    all
+      7.1   310  23    exec    /usr/bin/sudo        effective    all
+      """)
+  })
+}

@@ -1,5 +1,5 @@
 // The questions that can be asked of a replayed process.
-import ./capabilities { Capability }
+import ./capabilities { CapSet, Capability, no_caps }
 import ./credentials { SetName }
 import ./events { Time }
 import ./life { State, Step }
@@ -75,4 +75,18 @@ pub fn Span.until(self, steps: [Step]) -> Time? { steps.get(@end)?.event.time }
 pub fn Span.reaches(self, steps: [Step], time: Time) -> Bool {
   until = @until(steps) else return true
   until >= time
+}
+
+// Returns what a step added to one set. A birth adds nothing, since there's no set before it.
+pub fn gained_at(steps: [Step], at: Int, name: SetName) -> CapSet {
+  require 0 <= at < steps.size
+  claim every capability: Capability {
+    result.has(capability)
+      == (at > 0
+        and steps[at].state.credentials.set(name).has(capability)
+        and not steps[at - 1].state.credentials.set(name).has(capability))
+  }
+
+  if at == 0 { return no_caps }
+  steps[at].state.credentials.set(name).without(steps[at - 1].state.credentials.set(name))
 }

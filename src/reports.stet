@@ -63,6 +63,36 @@ pub fn who(processes: [Process], name: SetName, capability: Capability, after: T
   tabulate(["PID", "FROM", "UNTIL", "EFFECTIVE", "PROGRAM", "GRANTED BY"], rows)
 }
 
+pub fn grew(processes: [Process]) -> Text {
+  var rows = List<(Time, List<Text>)>()
+  for process in processes {
+    for at, step in process.steps {
+      event = step.event.value
+      for name in SetName.all {
+        gained = queries.gained_at(process.steps, at, name)
+        if gained.is_empty() { continue }
+        rows.push(
+          (
+            event.time,
+            [
+              time_text(event.time),
+              "{process.pid}",
+              "{event.line}",
+              event.action.word(),
+              step.state.image.program,
+              name.name,
+              gained.text(),
+            ],
+          )
+        )
+      }
+    }
+  }
+
+  rows.sort_by(row => row.0)
+  tabulate(["TIME", "PID", "LINE", "EVENT", "PROGRAM", "SET", "GAINED"], rows.map(row => row.1))
+}
+
 // With no rows, there's no heading either.
 fn tabulate(take heading: List<Text>, take rows: List<List<Text>>) -> Text {
   if rows.is_empty() { return "" }

@@ -3,7 +3,7 @@ import ./events
 import ./model { Caps, Model }
 import ./plan { Plan }
 import ./replay { replay }
-import ./stories { Snapshot, Story, host_after, text_of }
+import ./stories { Snapshot, Story, host_after, names, text_of }
 
 fn replayed(story: Story) -> List<Process> {
   replay(Plan.of(events.parse(text_of(story.records()))))
@@ -21,7 +21,7 @@ fn set_in(model: Model, name: SetName) -> Caps {
 
 // A table's rows without its heading, each as its first columns and its last word.
 fn rows_of(report: Str, columns: Int) -> List<Text> {
-  rows = report.lines().map(line => line.words().list()).filter(words => words[0] != "PID")
+  rows = report.lines().map(line => line.words().list()).filter(words => not words.has("PID"))
   rows.map(words => "{words[..columns].join(" ")} {words[words.size - 1]}").sorted()
 }
 
@@ -51,4 +51,23 @@ test "who agrees with the model" (story: Story, name: SetName, after: Tick) {
 
   report = who(replayed(story), name, :sys_module, Time.read("{after}"))
   expect rows_of(report, 5) == expected.sorted()
+}
+
+test "grew agrees with the model" (story: Story) {
+  var expected = List<Text>()
+  for _, history in host_after(story.records()).histories {
+    for at in 1..history.size {
+      Snapshot { record, pid, model, .. } = history[at]
+      for name in SetName.all {
+        gained = set_in(model, name).difference(set_in(history[at - 1].model, name))
+        if not gained.is_empty() {
+          expected.push("{record.time} {pid} {record.line} {names(gained)}")
+        }
+      }
+    }
+  }
+
+  report = grew(replayed(story))
+  expect rows_of(report, 3) == expected.sorted()
+  expect report.lines().filter_map(line => line.cut(' ').0.to_int()).is_sorted()
 }
