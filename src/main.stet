@@ -14,6 +14,8 @@ type Command =
   | show(trace: cli.FileOrDash, Show)  // print each running process's sets, and what granted them
   | who(capability: Text, trace: cli.FileOrDash, Who)  // list who held a capability, and when
   | grew(trace: cli.FileOrDash)  // list every step where a set grew
+  // list events that Linux would refuse, or that have no clear order
+  | check(trace: cli.FileOrDash)
 
 data Show {
   at: Time?,  // the moment to show, in place of the end of the trace
@@ -34,15 +36,29 @@ fn load(trace: cli.FileOrDash) -> List<Process> {
   replay(plan)
 }
 
+// Loads a trace for a question, whose answer mustn't pass for certain if it isn't.
+fn load_and_warn(trace: cli.FileOrDash) -> List<Process> {
+  processes = load(trace)
+  count = reports.doubts(processes).size
+  if count > 0 {
+    io.print_error(
+      "capreplay: warning: check lists {count.with_noun("doubt", "doubts")} about this trace"
+    )
+  }
+
+  processes
+}
+
 fn answer(command: Command) -> Text {
   match command {
-    :show(trace, show) => reports.show(load(trace), show.at, show.pid)
+    :show(trace, show) => reports.show(load_and_warn(trace), show.at, show.pid)
     :who(name, trace, who) => {
       capability =
         read_capability(name) else fail cli.invalid("capreplay", "{name} isn't a capability")
-      reports.who(load(trace), who.set, capability, who.after)
+      reports.who(load_and_warn(trace), who.set, capability, who.after)
     }
-    :grew(trace) => reports.grew(load(trace))
+    :grew(trace) => reports.grew(load_and_warn(trace))
+    :check(trace) => reports.doubts(load(trace)).join("")
   }
 }
 
@@ -61,7 +77,7 @@ fn main() -> u8 {
     return complain(3, "the output is incomplete: {e.text()}")
   }
 
-  0
+  if command is :check(_) and not output.is_empty() { 1 } else { 0 }
 }
 
 fn complain(exit_code: u8, message: Str) -> u8 {

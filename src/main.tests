@@ -108,3 +108,45 @@ test "grew lists each step where a set grew, in order of time" with scenarios {
       """)
   })
 }
+
+test "check lists refused and unordered events, and the other commands warn of them"
+    with scenarios {
+  input = trace([
+    "0 1 1 root",
+    "1 1/3 1 drop bounding kill",
+    "1 1/2 1 fork 5",
+    "2 5 1 capset permitted=kill effective=kill inheritable=none",
+    "3 5 2 capset permitted=all effective=all inheritable=none",
+  ])
+  with_tool(() => {
+    expect run_command("check host") == CommandResult {}
+    expect run_command("check -", input) == CommandResult {
+      exit_code: 1,
+      stdout: """
+        line 2: the drop by 1/3 has the same time as the fork by 1/2 (line 3), so the lower thread id went first
+        line 5: the capset by 5/5 was ignored, because it adds to the permitted set
+
+        """,
+    }
+
+    for question in ["show -", "who kill -", "grew -"] {
+      answered = run_command(question, input)
+      expect answered.exit_code == 0
+      expect answered.stderr == "capreplay: warning: check lists 2 doubts about this trace\n"
+    }
+  })
+}
+
+test "events with the same time raise no doubt if their order is known or can't matter"
+    with scenarios {
+  input = trace([
+    "0 1 1 root",
+    "0 1/2 1 drop bounding kill",
+    "0 1/2 2 fork 5",
+    "0 5 1 drop bounding bpf",
+    "0 5/6 1 exit",
+    "1 1 2 fork 7",
+    "1 1/2 3 fork 8",
+  ])
+  with_tool(() => { expect run_command("check -", input) == CommandResult {} })
+}

@@ -1,7 +1,7 @@
 // The questions that can be asked of a replayed process.
 import ./capabilities { CapSet, Capability, no_caps }
-import ./credentials { SetName }
-import ./events { Time }
+import ./credentials { Refusal, SetName }
+import ./events { Event, Time }
 import ./life { State, Step }
 
 // Returns the state after all of the events up to and including `time`, or none if the process
@@ -89,4 +89,28 @@ pub fn gained_at(steps: [Step], at: Int, name: SetName) -> CapSet {
 
   if at == 0 { return no_caps }
   steps[at].state.credentials.set(name).without(steps[at - 1].state.credentials.set(name))
+}
+
+// Something that the reviewer should know before she trusts an answer.
+pub type Doubt =
+  | refused(Frozen<Event>, Refusal)
+  | unordered(Frozen<Event>, Frozen<Event>)  // a change, and another thread's event at its time
+
+pub fn doubts(steps: [Step]) -> List<Doubt> {
+  var found = List<Doubt>()
+
+  // A birth and an exit are in order whatever their times, and so are left out.
+  ordinary =
+    steps[1..].filter_map(step => if step.event.action is :exit { none } else { step.event })
+  for tied in ordinary.chunks_by(event => event.time) {
+    change = tied.first_where(event => event.action is :change(_)) else continue
+    other = tied.first_where(event => event.tid != change.tid) else continue
+    found.push(:unordered(change, other))
+  }
+
+  for step in steps {
+    if step.refusal is some(refusal) { found.push(:refused(step.event, refusal)) }
+  }
+
+  found
 }

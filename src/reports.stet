@@ -93,6 +93,28 @@ pub fn grew(processes: [Process]) -> Text {
   tabulate(["TIME", "PID", "LINE", "EVENT", "PROGRAM", "SET", "GAINED"], rows.map(row => row.1))
 }
 
+// Returns a line for each doubt, in the order of the trace's lines.
+pub fn doubts(processes: [Process]) -> List<Text> {
+  var found = List<(Int, Text)>()
+  for process in processes {
+    for doubt in queries.doubts(process.steps) {
+      found.push(match doubt {
+        :refused(event, refusal) =>
+          (event.line, "{subject(event.value)} was ignored, because {refusal.reason}")
+        :unordered(change, other) => (
+          change.line,
+          "{subject(change.value)} has the same time as {subject(other.value)} (line {other.line}), "
+            + "so the lower thread id went first",
+        )
+      })
+    }
+  }
+
+  found.sorted_by(each => each.0).map(((line, text)) => "line {line}: {text}\n")
+}
+
+fn subject(event: Event) -> Text { "the {event.action.word()} by {event.pid}/{event.tid}" }
+
 // With no rows, there's no heading either.
 fn tabulate(take heading: List<Text>, take rows: List<List<Text>>) -> Text {
   if rows.is_empty() { return "" }
