@@ -1,0 +1,67 @@
+#!/usr/bin/env python3
+"""Runs each command of the built program, $PROGRAM, on large traces of several shapes."""
+import os
+import random
+import subprocess
+import sys
+
+EVENTS = int(sys.argv[1]) if len(sys.argv) > 1 else 200_000
+START = ("0 1 1 start /init permitted=all effective=all inheritable=none bounding=all"
+         " ambient=none securebits=none")
+
+
+def run(*arguments):
+    command = [os.environ["PROGRAM"], *arguments, "trace"]
+    done = subprocess.run(command, capture_output=True, text=True, timeout=120)
+    assert (done.returncode, done.stderr) == (0, ""), (command, done.returncode, done.stderr)
+    return done.stdout.splitlines()
+
+
+def check(lines, running, holders, growths):
+    random.Random(1).shuffle(lines)
+    with open("trace", "w") as trace:
+        trace.writelines(line + "\n" for line in lines)
+    assert run("check") == []
+    assert sum(line.startswith("process ") for line in run("show")) == running
+    assert {int(row.split()[0]) for row in run("who", "sys_module")[1:]} == holders
+    assert len(run("grew")[1:]) == growths
+
+
+def busy_runtime():
+    """500 threads of one process take turns to fork. One of them drops sys_module halfway."""
+    children = range(1000, 1000 + EVENTS // 4)
+    halfway = children[len(children) // 2]
+    lines, counts = [START], [0] * 500
+
+    def by_runtime(time, thread, action):
+        counts[thread] += 1
+        lines.append(f"{time} 1/{thread + 2} {counts[thread]} {action}")
+
+    for pid in children:
+        if pid == halfway:
+            by_runtime(f"{pid}.1", 7, "drop bounding sys_module")
+            by_runtime(f"{pid}.2", 8, "exec /init uid=0")
+        by_runtime(f"{pid}.3", pid % 500, f"fork {pid}")
+        lines.append(f"{pid}.4 {pid} 1 exec /bin/sh uid=1000")
+        lines.append(f"{pid}.5 {pid} 2 exec /bin/sudo uid=1000 euid=0")
+        lines.append(f"{pid}.6 {pid} 3 exit")
+    check(lines, 1, {1, *range(children[0], halfway)}, 2 * len(children))
+
+
+def long_ancestry():
+    """Each process forks the next, all at the same time, so nearly every thread has to wait."""
+    pids = range(EVENTS, 1, -1)
+    lines = [START, f"0 1 2 fork {pids[0]}"]
+    lines += [f"0 {pid} 1 fork {pid - 1}" for pid in pids[:-1]]
+    check(lines, EVENTS, {1, *pids}, 0)
+
+
+def one_reused_pid():
+    lines = [START]
+    for turn in range(2, EVENTS // 2):
+        lines += [f"{turn} 1 {turn} fork 2", f"{turn}.5 2 1 exit"]
+    check(lines, 1, {1, 2}, 0)
+
+
+for shape in [busy_runtime, long_ancestry, one_reused_pid]:
+    shape()
