@@ -1,5 +1,4 @@
 // The text that each command prints.
-import unicode
 import ./capabilities { Capability }
 import ./credentials { SetName }
 import ./events { Event, Time, time_text }
@@ -115,11 +114,27 @@ pub fn doubts(processes: [Process]) -> List<Text> {
 
 fn subject(event: Event) -> Text { "the {event.action.word()} by {event.pid}/{event.tid}" }
 
-// With no rows, there's no heading either.
+// A wider cell juts out of its column. Otherwise one long program name, which whoever is under
+// review can choose, would pad every row to its size.
+const max_aligned_width = 48
+
+// Cells are ASCII. With no rows, there's no heading either.
 fn tabulate(take heading: List<Text>, take rows: List<List<Text>>) -> Text {
   if rows.is_empty() { return "" }
+  var widths = List.filled(heading.size - 1, 0), text = ""
   rows.insert(0, heading)
-  unicode.format_table(rows, [])
+  for row in rows {
+    for column, edit width in widths {
+      if row[column].size <= max_aligned_width { width = max(width, row[column].size) }
+    }
+  }
+
+  for row in rows {
+    for column, width in widths { text.add("{row[column].pad_end(width)}  ") }
+    text.add("{row[widths.size]}\n")
+  }
+
+  text
 }
 
 fn grantor(grant: Grant) -> Text {

@@ -71,3 +71,8 @@ test "grew agrees with the model" (story: Story) {
   expect rows_of(report, 3) == expected.sorted()
   expect report.lines().filter_map(line => line.cut(' ').0.to_int()).is_sorted()
 }
+
+test "one long cell doesn't widen the other rows" {
+  long = "x".repeat(4096)
+  expect tabulate(["A", "B"], [[long, "1"], ["abc", "2"]]) == "A    B\n{long}  1\nabc  2\n"
+}
