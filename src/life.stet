@@ -76,7 +76,13 @@ pub fn Life.begin(edit self, event: Frozen<Event>, state: State) {
 // An event that the kernel would have refused is recorded too, and changes nothing.
 pub fn Life.apply(edit self, event: Frozen<Event>) {
   require not @steps.is_empty()
+
+  // It adds one step, and never rewrites the history.
   claim @steps.size == old @steps.size + 1
+  claim every at in 0..old @steps.size {
+    @steps[at].state.credentials == (old @steps)[at].state.credentials
+  }
+
   claim if event.action is not :change(:exec(_)) {
     @state().credentials.permitted.is_within((old self).state().credentials.permitted)
   }

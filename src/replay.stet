@@ -16,11 +16,17 @@ fn LifeTable.new(plan: Plan) -> LifeTable {
 
 fn LifeTable.step_count(self, process: Int) -> Int { @lives[process].steps.size }
 
-fn LifeTable.state(self, process: Int) -> State { @lives[process].state() }
+fn LifeTable.state(self, process: Int) -> State {
+  claim result.credentials == @lives[process].steps.last()?.state.credentials
+
+  @lives[process].state()
+}
 
 fn LifeTable.steps(self, process: Int) -> List<Step> { @lives[process].steps }
 
 fn LifeTable.begin(edit self, process: Int, event: Frozen<Event>, state: State) {
+  claim @lives[process].steps.first()?.state.credentials == state.credentials
+
   @lives[process].begin(event, state)
 }
 
