@@ -54,11 +54,11 @@ fn run_threads(plan: Plan) {
 }
 
 fn run_thread(plan: Plan, thread: Thread) {
-  for turn in thread.turns { _ = take_turn(plan, thread.process, turn) }
+  for turn in thread.turns { take_turn(plan, thread.process, turn) }
 }
 
-// Waits for an event's turn, applies it, and returns the state that it left.
-fn take_turn(plan: Plan, process: Int, turn: Int) -> State {
+// Waits for an event's turn, applies it, and wakes the threads that were waiting for it.
+fn take_turn(plan: Plan, process: Int, turn: Int) {
   event = plan.scripts[process].events[turn]
   is_due = turn_came.derive(event.line).wait_until(forever, () => Lives.step_count(process) == turn)
   if not is_due or not tasks.yield_now() { fail NoAnswer {} }
@@ -75,7 +75,6 @@ fn take_turn(plan: Plan, process: Int, turn: Int) -> State {
   }
 
   wake(plan, process, turn + 1)
-  Lives.state(process)
 }
 
 fn fork(parent: Int, child: Int, event: Frozen<Event>) {

@@ -157,9 +157,9 @@ fn calls_of(plan: Plan, records: [Record], thread: Thread) -> List<Call<Record, 
   thread.turns.map(turn => {
     event = plan.scripts[thread.process].events[turn]
     concurrency_check.call(records[event.line - 1], Timing { gaps: [0s, 1ms, 20ms] }, _ => {
-      own = take_turn(plan, thread.process, turn) catch _ { panic("nothing cancels the replay") }
+      take_turn(plan, thread.process, turn) catch _ { panic("nothing cancels the replay") }
       child = plan.child_of(event.value).map(born => Lives.steps(born)[0].state.credentials)
-      Outcome { own: own.credentials, child }
+      Outcome { own: Lives.state(thread.process).credentials, child }
     })
   })
 }
