@@ -2,7 +2,7 @@
 
 ## Open questions
 - **Do the threads of a process share its sets?** SPEC.md speaks of "each process's" sets, and of a change that's concurrent with a fork, so here they do. Linux keeps them for each thread. To replay that, a recorder can give each thread a process id of its own.
-- **Are four kinds of event enough?** With only fork, exec, capset and drop, no process has a first state or ever ends, no ambient set grows and no security bit is set. So the format also has `start`, `exit`, `raise` and `securebits`. It has no setuid event and no user namespaces.
+- **Are four kinds of event enough?** With only fork, exec, capset and drop, no process has a first state or ever ends, no ambient set grows and no security bit is set. So the format also has `start`, `exit`, `raise` and `securebits`. It has no setuid event, so a recorder has to write a setuid's effect on the sets as a capset, or the tool reports capabilities that were lost. It has no user namespaces either, so a container's root counts as the host's.
 - **What does "could load kernel modules" mean?** Here it's having `sys_module` in the permitted set, since a process can make that effective whenever it likes.
 
 ## Rules that must always hold
@@ -12,4 +12,17 @@
 4. A drop from the bounding set is never undone, in the process or in a child that it forks later.
 5. However the threads are scheduled, the answers are those of applying every event once, one at a time, in the order that the trace recorded.
 6. Nobody who held a capability is left out of an answer, and no step where a set grew is.
-7. A trace with a gap or an impossible order is refused, and never half replayed.
+7. A trace with a gap in a thread's numbers, or an impossible order, is refused and never half replayed. Events that are lost from the end of a thread leave no gap, so they can't be noticed.
+
+## Other rules
+- Events follow Linux's rules. So a drop from the bounding set needs setpcap in the effective set, as does a change to any security bit but `keep_caps`.
+- A drop from the bounding set leaves the other sets alone. A capability that's still inheritable can become permitted again by an exec.
+- An exec clears the ambient set if the file has capabilities, even empty ones, or if it's `setgid`, or if its euid differs from its uid.
+- A capability is credited to the latest exec that granted it, as root or by its file, even if the process already had it. One that a fork or the ambient set carried keeps its earlier credit, which may be a `start`.
+- `show --at T` gives the state after every event at T. `who --after T` also lists a process that lost the capability exactly at T, or held it for no measurable time.
+- `who` begins a new row at each exec, and when the capability becomes or stops being permitted or effective. A process with no `exit` holds it to the end.
+- A process's first sets, from a `start` or a fork, don't count as growth.
+- `show` and `who` list processes in order of birth, `grew` goes by time, and `check` by line. An answer with no rows prints nothing, and exits with 0.
+- A fork or a `start` of a pid that hasn't exited is refused.
+- The tool knows the 41 capabilities up to `checkpoint_restore`, and refuses a mask with a higher bit.
+- A byte of a program's name that isn't printable ASCII is shown as `%XX`.
