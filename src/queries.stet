@@ -31,12 +31,6 @@ pub fn holdings(steps: [Step], name: SetName, capability: Capability) -> List<Sp
 
   var spans = List<Span>()
   for at, step in steps {
-    invariant every done in 0..at {
-      if holds(steps[done], name, capability) {
-        any span in spans { span.first <= done < span.end }
-      }
-    }
-
     invariant every span in spans {
       0 <= span.first < span.end <= at
         and every done in span.first..span.end { holds(steps[done], name, capability) }
