@@ -1,5 +1,5 @@
 // The history of one process: its state after each of its events.
-import ./capabilities { CapSet, Capability }
+import ./capabilities { CapSet, Capability, within_is_transitive }
 import ./credentials { Credentials, Exec, Refusal }
 import ./events { Event }
 
@@ -88,8 +88,18 @@ pub fn Life.apply(edit self, event: Frozen<Event>) {
   }
 
   before = @state()
+  spec latest_bounding = before.credentials.bounding
   step = Step { event, state: before.after(event) } catch refusal {
     Step { event, state: before, refusal }
+  }
+
+  // The set is within the one before it, and so within every earlier one.
+  prove every earlier in @steps {
+    step.state.credentials.bounding.is_within(earlier.state.credentials.bounding)
+  } by {
+    within_is_transitive(
+      step.state.credentials.bounding, latest_bounding, earlier.state.credentials.bounding,
+    )
   }
 
   @steps.push(step)
