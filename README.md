@@ -17,7 +17,7 @@ Build it with `stet build`, which writes tmp/main. Who could load kernel modules
 | `grew TRACE` | Every step where a set grew. |
 | `check TRACE` | Events that Linux would have refused, which the replay ignores, and changes that have the same time as another thread's event in their process. The other commands warn if there are any. |
 
-A TRACE of `-` is standard input. The exit code is 1 if `check` found something, and 2 for a wrong command line or a trace that can't be replayed. A million events take 3 to 8 seconds and 0.6 to 1.3 GB.
+A TRACE of `-` is standard input. The exit code is 1 if `check` found something, 2 for a wrong command line or a trace that can't be replayed, and 3 if output was lost. A million events take 3 to 8 seconds and 0.6 to 1.3 GB.
 
 ## The trace
 Each line is `TIME PID[/TID] SEQUENCE EVENT`, as in [examples/host.trace](examples/host.trace), and ends with a newline. Blank lines, and those that begin with `#`, are skipped.

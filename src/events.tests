@@ -37,8 +37,9 @@ test "each kind of event is read" {
 }
 
 test "a file with empty sets still has capabilities" {
-  expect action_of("exec /x uid=7 file_permitted=none") is :change(:exec(exec))
-    and exec.file is not none
+  field = each("file_permitted=none", "file_inheritable=none")
+  expect action_of("exec /x uid=7 {field}") is :change(:exec(exec))
+    and exec.file == FileCaps { permitted: no_caps, inheritable: no_caps, is_effective: false }
 }
 
 test "a program's name can't control the terminal" {
@@ -61,6 +62,9 @@ test problem_with {
   "1 1 1 exit 0"                  => "expected nothing after exit"
   "1 1 1 fork"                    => "expected fork PID"
   "1 1 1 fork 4294967296"         => `"4294967296" isn't a 32-bit id`
+  "1 1 1 start"                   => "expected start PROGRAM FIELDS"
+  "1 1 1 securebits"              => "expected securebits BITS"
+  "1 1 1 exec"                    => "expected exec PROGRAM FIELDS"
   "1 1 1 exec /x"                 => "uid= is missing"
   "1 1 1 exec /x uid=1 uid=0"     => `"uid=0" is unknown or repeated`
   "1 1 1 exec /x uid=1 setgid=no" => `"setgid=no" is unknown or repeated`
