@@ -16,6 +16,24 @@ test "at one time, a birth is first, an exit is last, and the rest go by thread 
   expect planned("0 2 1 exit; 0 5 2 fork 2; 0 5 1 root") == "2: [2, 1], 5: [3, 2]"
 }
 
+test "one nanosecond orders two threads' events, whatever their ids" {
+  (earlier, later) = each(
+    ("1799999999.123456788", "1799999999.123456789"),
+    ("1799999999.999999999", "1800000000"),
+    ("-0.000000002", "-0.000000001"),
+    ("9223372036.854775806", "9223372036.854775807"),
+  )
+  expect planned("-1 1 1 root; {later} 1/2 1 drop bounding kill; {earlier} 1/3 1 fork 5")
+    == "1: [1, 3, 2], 5: [3]"
+  expect planned("-1 1 1 root; {later} 1/2 1 drop bounding kill; {earlier} 1/3 1 exit")
+    == "2: process 1 has already exited, at line 3"
+  expect planned("-1 1 1 root; {later} 1 2 fork 5; {earlier} 5 1 exit")
+    == "3: process 5 hasn't been started or forked by this time"
+  expect planned("-1 1 1 root; {later} 1 2 fork 5; {earlier} 1 3 fork 6")
+    == "3: thread 1/1 should be at event 2, not 3"
+  expect planned("-1 1 1 root; {later} 1 1 root; {earlier} 1 2 exit") == "1: [1, 3], 1: [2]"
+}
+
 test "a pid can be used again after its exit" {
   expect planned("0 1 1 root; 1 1 2 fork 2; 2 2 1 exit; 3 1 3 fork 2; 3 2 1 exit")
     == "1: [1, 2, 4], 2: [2, 3], 2: [4, 5]"

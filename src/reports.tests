@@ -3,7 +3,7 @@ import ./events
 import ./model { Caps, Model }
 import ./plan { Plan }
 import ./replay { replay }
-import ./stories { Snapshot, Story, host_after, names, text_of }
+import ./stories { Host, Snapshot, Story, host_after, moments, names, seconds, text_of }
 
 fn replayed(story: Story) -> List<Process> {
   replay(Plan.of(events.parse(text_of(story.records()))))
@@ -34,23 +34,29 @@ fn holding_in(snapshot: Snapshot, name: SetName) -> Text? {
   "{effective} {snapshot.program} {grant}"
 }
 
-type Tick = Int where 0 <= it <= 8
-
-test "who agrees with the model" (story: Story, name: SetName, after: Tick) {
+fn expected_who(host: Host, name: SetName, after: Int) -> List<Text> {
   var expected = List<Text>()
-  for _, history in host_after(story.records()).histories {
+  for _, history in host.histories {
     for at, snapshot in history {
       holding = holding_in(snapshot, name) else continue
       if at > 0 and holding_in(history[at - 1], name) == holding { continue }
       lost = history[at..].first_where(later => holding_in(later, name) != holding)?.record.time
       if lost is some(time) and time < after { continue }
-      until = lost.map(time => "{time}") else "end"
-      expected.push("{snapshot.pid} {snapshot.record.time} {until} {holding}")
+      until = lost.map(time => seconds(time)) else "end"
+      expected.push("{snapshot.pid} {seconds(snapshot.record.time)} {until} {holding}")
     }
   }
 
-  report = who(replayed(story), name, :sys_module, Time.read("{after}"))
-  expect rows_of(report, 5) == expected.sorted()
+  expected.sorted()
+}
+
+test "who agrees with the model" (story: Story, name: SetName) {
+  host = host_after(story.records())
+  processes = replayed(story)
+  for after in moments(story.records()) {
+    report = who(processes, name, :sys_module, Time.units(after))
+    expect rows_of(report, 5) == expected_who(host, name, after)
+  }
 }
 
 test "grew agrees with the model" (story: Story) {
@@ -61,7 +67,7 @@ test "grew agrees with the model" (story: Story) {
       for name in SetName.all {
         gained = set_in(model, name).difference(set_in(history[at - 1].model, name))
         if not gained.is_empty() {
-          expected.push("{record.time} {pid} {record.line} {names(gained)}")
+          expected.push("{seconds(record.time)} {pid} {record.line} {names(gained)}")
         }
       }
     }
@@ -69,7 +75,7 @@ test "grew agrees with the model" (story: Story) {
 
   report = grew(replayed(story))
   expect rows_of(report, 3) == expected.sorted()
-  expect report.lines().filter_map(line => line.cut(' ').0.to_int()).is_sorted()
+  expect report.lines().filter_map(line => Time.read(line.cut(' ').0)).is_sorted()
 }
 
 test "one long cell doesn't widen the other rows" {

@@ -7,15 +7,31 @@ import ./secure_bits { SecureBit }
 pub type Deed = start(Seed) | fork | ask(Request) | exit
 pub type ThreadId = Int where 1 <= it <= 3
 
-// `who` picks one of the running processes.
-pub data Move { who: u8, tid: ThreadId, is_later: Bool, deed: Deed }
+// These make times that are too close for a float or a coarser clock to tell apart.
+pub table Pause | nanoseconds: Int {
+  nanosecond    | 1
+  microsecond   | 1_000
+  uneven        | 7_654_321
+  second        | 1_000_000_000
+}
+
+pub table Origin | nanoseconds: Int {
+  today          | 1_799_999_999_123_456_789
+  end_of_second  | 1_799_999_999_999_999_998
+  zero           | 0
+  below_zero     | -2
+  far_ahead      | 9_223_372_000_000_000_000
+}
+
+// `who` picks one of the running processes. With no pause, it has the time of the move before it.
+pub data Move { who: u8, tid: ThreadId, pause: Pause?, deed: Deed }
 pub type Moves = List<Move> where it.size <= 24
-pub data Story { first: Seed, moves: Moves, shuffle: u8 }
+pub data Story { origin: Origin, first: Seed, moves: Moves, shuffle: u8 }
 
 // Processes are numbered in the order in which the story makes them.
 pub data Record {
   line: Int = 0,
-  time: Int,
+  time: Int,  // in nanoseconds
   process: Int,
   pid: Int,
   tid: Int,
@@ -27,10 +43,11 @@ pub data Record {
 
 // Returns the records in the order of their lines, which is shuffled.
 pub fn Story.records(self) -> List<Record> {
-  var records = List<Record>(), pids = List<Int>(), exits = Map<Int, Int>(), time = 0
-  opening: List<Move> = [Move { who: 0, tid: 1, is_later: false, deed: :start(@first) }]
+  var records = List<Record>(), pids = List<Int>(), exits = Map<Int, Int>()
+  var time = @origin.nanoseconds
+  opening: List<Move> = [Move { who: 0, tid: 1, pause: none, deed: :start(@first) }]
   for move in opening + @moves {
-    if move.is_later { time += 1 }
+    time += move.pause?.nanoseconds else 0
 
     // Pids count down, so a child's is often below its parent's, and are used again after an exit.
     var fresh = 99
@@ -65,9 +82,22 @@ pub fn Story.records(self) -> List<Record> {
   records
 }
 
+// Each time at which something happens, and the nanoseconds on either side of it.
+pub fn moments(records: [Record]) -> List<Int> {
+  Set.of(records.flat_map(each => [each.time - 1, each.time, each.time + 1])).keys()
+}
+
+pub fn seconds(nanoseconds: Int) -> Text {
+  sign = if nanoseconds < 0 { "-" } else { "" }
+  whole = nanoseconds.abs() / 1_000_000_000
+  var fraction = ".{(nanoseconds.abs() % 1_000_000_000).zero_pad(9)}"
+  while fraction.ends_with("0") or fraction == "." { _ = fraction.pop() }
+  "{sign}{whole}{fraction}"
+}
+
 pub fn text_of(records: [Record]) -> Text {
   records
-    .map(each => "{each.time} {each.pid}/{each.tid} {each.sequence} {each.action()}\n")
+    .map(each => "{seconds(each.time)} {each.pid}/{each.tid} {each.sequence} {each.action()}\n")
     .join("")
 }
 
