@@ -40,6 +40,18 @@ pub data Seed {
   bits: Bits,
 }
 
+pub fn Seed.full() -> Seed {
+  nothing = Pick { setpcap: false, net_raw: false, sys_module: false }
+  Seed {
+    not_permitted: nothing,
+    not_effective: nothing,
+    not_inheritable: nothing,
+    not_bounding: nothing,
+    ambient: nothing,
+    bits: [],
+  }
+}
+
 pub fn Seed.model(self) -> Model {
   all = Pick { setpcap: true, net_raw: true, sys_module: true }.caps()
   permitted = all.difference(@not_permitted.caps())

@@ -1,4 +1,9 @@
+import ./events
+import ./model { Seed }
+import ./possible { Damage, damaged, is_possible, on_own_threads }
+import ./replay { replay }
 import ./samples { plan_of }
+import ./stories { Deed, Record, Story, text_of }
 
 // Gives each process's lines in the order of their turns, or what's wrong with the trace.
 fn planned(lines: Str) -> Text {
@@ -57,6 +62,73 @@ test planned {
   "0 1 1 root; 1 1 2 exit; 2 1/2 1 fork 3" => "3: process 1 has already exited, at line 2"
   "0 1 1 root; 1 1 1 root"                 => "2: process 1, from line 1, hasn't exited before this time"
   "0 1 1 root; 0 2 1 root; 1 1 2 fork 2"   => "3: process 2, from line 2, hasn't exited before this time"
+  "0 1 1 root; 1 1 2 fork 2; 2 1 3 fork 2" => "3: process 2, from line 2, hasn't exited before this time"
+  "0 1 1 root; 1 1 2 exit; 1 1/2 1 exit"   => "3: process 1 has already exited, at line 2"
+  "0 1 1 root; 1 1 4294967298 exit"        => "2: thread 1/1 should be at event 2, not 4294967298"
   "0 1 1 fork 1"                           => "1: process 1 doesn't descend from one that has a start"
   "0 1 1 fork 2; 0 2 1 fork 1"             => "2: process 1 doesn't descend from one that has a start"
+}
+
+test "a lost or repeated event is found anywhere in a long thread" {
+  lines = List.filled_by(300, at => "{at + 1} 1/2 {at + 1} drop ambient none")
+  for at in 0..lines.size - 1 {
+    expect planned("0 1 1 root; {(lines[..at] + lines[at + 1..]).join("; ")}")
+      == "{at + 2}: thread 1/2 should be at event {at + 1}, not {at + 2}"
+    expect planned("0 1 1 root; {(lines[..=at] + lines[at..]).join("; ")}")
+      == "{at + 3}: thread 1/2 should be at event {at + 2}, not {at + 1}"
+  }
+}
+
+// A trace that's accepted has to be replayed to its end, with each line applied once.
+fn is_accepted(records: [Record]) -> Bool {
+  plan = Plan.of(events.parse(text_of(records))) catch _ { return false }
+  processes = replay(plan) catch _ { panic("nothing cancels the replay") }
+  applied = processes.flat_map(
+    process => process.steps
+      .filter(step => step.event.pid == process.pid)
+      .map(step => step.event.line)
+  )
+  expect applied.sorted() == List.filled_by(records.size, at => at + 1)
+  true
+}
+
+test "a damaged trace is refused just if it's impossible" (story: Story, at: u8, other: u8) {
+  records = story.records()
+  expect is_possible(records)
+
+  for damage in Damage.all {
+    changed = damaged(records, damage, Int(at) % records.size, Int(other) % records.size)
+    for trace in [changed, on_own_threads(changed)] {
+      expect is_accepted(trace) == is_possible(trace)
+    }
+  }
+}
+
+// Tries `chosen`, and each way of adding up to `room` of the choices to it. Returns the number of
+// those traces that are possible.
+fn try_all(chosen: List<Record>, choices: [Record], room: Int) -> Int {
+  trace = on_own_threads(chosen)
+  expect is_accepted(trace) == is_possible(trace)
+  var possible = if is_possible(trace) { 1 } else { 0 }
+  if room == 0 { return possible }
+  for at, choice in choices {
+    possible += try_all(chosen + [choice], choices[at..], room - 1)
+  }
+
+  possible
+}
+
+test "every short trace of births and exits is refused just if it's impossible" {
+  set_time_limit(120s)
+  deeds: List<(Deed, Int)> = [(:start(Seed.full()), 0), (:fork, 1), (:fork, 2), (:exit, 0)]
+  var choices = List<Record>()
+  for time in 0..3 {
+    for pid in 1..=2 {
+      for (deed, child_pid) in deeds {
+        choices.push(Record { time, process: 0, pid, tid: 1, sequence: 1, deed, child_pid })
+      }
+    }
+  }
+
+  expect try_all([], choices, 4) > 100
 }

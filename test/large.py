@@ -10,17 +10,25 @@ START = ("0 1 1 start /init permitted=all effective=all inheritable=none boundin
          " ambient=none securebits=none")
 
 
-def run(*arguments):
+def write_trace(lines):
+    with open("trace", "w") as trace:
+        trace.writelines(line + "\n" for line in lines)
+
+
+def attempt(*arguments):
     command = [os.environ["PROGRAM"], *arguments, "trace"]
-    done = subprocess.run(command, capture_output=True, text=True, timeout=120)
-    assert (done.returncode, done.stderr) == (0, ""), (command, done.returncode, done.stderr)
+    return subprocess.run(command, capture_output=True, text=True, timeout=120)
+
+
+def run(*arguments):
+    done = attempt(*arguments)
+    assert (done.returncode, done.stderr) == (0, ""), (arguments, done.returncode, done.stderr)
     return done.stdout.splitlines()
 
 
 def check(lines, running, holders, growths):
     random.Random(1).shuffle(lines)
-    with open("trace", "w") as trace:
-        trace.writelines(line + "\n" for line in lines)
+    write_trace(lines)
     assert run("check") == []
     assert sum(line.startswith("process ") for line in run("show")) == running
     assert {int(row.split()[0]) for row in run("who", "sys_module")[1:]} == holders
@@ -63,5 +71,16 @@ def one_reused_pid():
     check(lines, 1, {1, 2}, 0)
 
 
-for shape in [busy_runtime, long_ancestry, one_reused_pid]:
+def late_gap():
+    """One long thread has lost its last event but one, so no command may give an answer."""
+    lines = [START] + [f"{turn} 1 {turn} drop ambient none" for turn in range(2, EVENTS + 1)]
+    del lines[-2]
+    write_trace(lines)
+    problem = f"line {EVENTS - 1}: thread 1/1 should be at event {EVENTS - 1}, not {EVENTS}"
+    for arguments in [["check"], ["show"], ["who", "sys_module"], ["grew"]]:
+        done = attempt(*arguments)
+        assert (done.returncode, done.stdout, done.stderr) == (2, "", f"capreplay: {problem}\n"), done
+
+
+for shape in [busy_runtime, long_ancestry, one_reused_pid, late_gap]:
     shape()
