@@ -22,7 +22,7 @@
 - `show --at T` gives the state after every event at T. `who --after T` also lists a process that lost the capability exactly at T, or held it for no measurable time.
 - `who` begins a new row at each exec, and when the capability becomes or stops being permitted or effective. A process with no `exit` holds it to the end.
 - A process's first sets, from a `start` or a fork, don't count as growth.
-- `show` and `who` list processes in order of birth, `grew` goes by time, and `check` by line. An answer with no rows prints nothing, and exits with 0.
+- `show` and `who` list processes in order of birth, and by pid if that ties. `grew` goes by time, and `check` by line. An answer with no rows prints nothing, and exits with 0.
 - A fork or a `start` of a pid that hasn't exited is refused.
 - The tool knows the 41 capabilities up to `checkpoint_restore`, and refuses a mask with a higher bit.
 - A byte of a program's name that isn't printable ASCII is shown as `%XX`.

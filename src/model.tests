@@ -179,6 +179,13 @@ pub fn Model.after(self, request: Request) -> Model? {
   next
 }
 
+pub fn Model.treats_as_root(self, launch: Launch) -> Bool {
+  is_real_root = launch.user == :root
+  is_effective_root = launch.effective_user() == :root
+  is_exception = is_effective_root and not is_real_root and launch.file is not none
+  (is_real_root or is_effective_root) and not is_exception and not @bits.has(:noroot)
+}
+
 // What the formula in capabilities(7) gives before the ambient set is added, and the effective bit.
 pub fn Model.exec_grant(self, launch: Launch) -> (Caps, Bool)? {
   var file_permitted = Set<Capability>(), file_inheritable = Set<Capability>(), is_effective = false
@@ -193,13 +200,10 @@ pub fn Model.exec_grant(self, launch: Launch) -> (Caps, Bool)? {
     if is_effective and not is_obtained { return none }
   }
 
-  is_real_root = launch.user == :root
-  is_effective_root = launch.effective_user() == :root
-  is_exception = is_effective_root and not is_real_root and launch.file is not none
-  if (is_real_root or is_effective_root) and not is_exception and not @bits.has(:noroot) {
+  if @treats_as_root(launch) {
     file_permitted = Set.of(Capability.all)
     file_inheritable = Set.of(Capability.all)
-    if is_effective_root { is_effective = true }
+    if launch.effective_user() == :root { is_effective = true }
   }
 
   var granted =

@@ -143,8 +143,17 @@ pub fn names(caps: Caps) -> Text {
   Capability.all.filter(cap => caps.has(cap)).map(cap => cap.name).join(",")
 }
 
-fn bit_names(bits: [SecureBit]) -> Text {
+pub fn bit_names(bits: [SecureBit]) -> Text {
   if bits.is_empty() { "none" } else { bits.map(bit => bit.name).join(",") }
+}
+
+pub fn Record.when(self) -> Text { "at {seconds(@time)} (line {@line})" }
+
+// A start or an exec, in the words that the reports use.
+pub data Grantor { line: Int, text: Text }
+
+fn Record.grantor(self, how: Str) -> Grantor {
+  Grantor { line: @line, text: "{how} in {@pid} {@when()}" }
 }
 
 // A process just after one of its events. `granted_at` has the line that granted each capability.
@@ -154,6 +163,7 @@ pub data Snapshot {
   model: Model,
   program: Text,
   granted_at: Map<Capability, Int>,
+  grantors: List<Grantor>,  // all of its own and its ancestors', the latest first
   is_refused: Bool = false,
 }
 
@@ -161,11 +171,17 @@ pub data Host { histories: Map<Int, List<Snapshot>> = Map() }
 
 pub fn Host.latest(self, process: Int) -> Snapshot? { (try @histories.get(process)).last() }
 
+pub fn Host.by_birth(self) -> List<List<Snapshot>> {
+  @histories.values().sorted_by(history => (history[0].record.time, history[0].pid))
+}
+
 pub fn Host.apply(edit self, record: Record) {
   if record.deed is :start(seed) {
     model = seed.model()
     granted_at = Map.of(model.permitted.keys(), cap => (cap, record.line))
-    first = Snapshot { record, pid: record.pid, model, program: record.program(), granted_at }
+    program = record.program()
+    grantors: List<Grantor> = [record.grantor("start of {program}")]
+    first = Snapshot { record, pid: record.pid, model, program, granted_at, grantors }
     @histories[record.process] = [first]
     return
   }
@@ -186,6 +202,8 @@ pub fn Host.apply(edit self, record: Record) {
     if request is :exec(launch) and before.model.exec_grant(launch) is some((granted, _)) {
       now.program = record.program()
       for cap in granted { now.granted_at[cap] = record.line }
+      how = if before.model.treats_as_root(launch) { "as root" } else { "with file capabilities" }
+      now.grantors.insert(0, record.grantor("exec of {now.program} {how}"))
     }
   }
 
