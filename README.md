@@ -15,7 +15,7 @@ Build it with `stet build`, which writes tmp/main. Who could load kernel modules
 | `who CAPABILITY TRACE [--after TIME] [--set NAME]` | Each stretch of time in which a process had the capability in its permitted set, or in the set that you name. `--set bounding` and `--set inheritable` show who could get it from an exec. |
 | `show TRACE [--at TIME] [--pid PID]` | Each running process's sets and security bits, and what granted them, at that time or at the end. |
 | `grew TRACE` | Every step where a set grew. |
-| `check TRACE` | Events that Linux would have refused, which the replay ignores, and changes that have the same time as another thread's event in their process. The other commands warn if there are any. |
+| `check TRACE` | Events that Linux would have refused, which the replay ignores, and each time at which a change ties with another thread's event in its process. The other commands warn if there are any. |
 
 A TRACE of `-` is standard input. The exit code is 1 if `check` found something, 2 for a wrong command line or a trace that can't be replayed, and 3 if output was lost. A million events take 3 to 8 seconds and 0.6 to 1.3 GB.
 

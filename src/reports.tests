@@ -5,11 +5,13 @@ import ./plan { Plan }
 import ./replay { replay }
 import ./samples { plan_of }
 import ./secure_bits { SecureBit }
-import ./stories { Host, Snapshot, Story, bit_names, host_after, moments, names, seconds, text_of }
-
-fn replayed(story: Story) -> List<Process> {
-  replay(Plan.of(events.parse(text_of(story.records()))))
+import ./stories {
+  Host, Record, Snapshot, Story, bit_names, host_after, moments, names, seconds, text_of,
 }
+
+fn replayed(story: Story) -> List<Process> { replay_of(story.records()) }
+
+fn replay_of(records: [Record]) -> List<Process> { replay(Plan.of(events.parse(text_of(records)))) }
 
 fn set_in(model: Model, name: SetName) -> Caps {
   match name {
@@ -161,6 +163,78 @@ test "grew agrees with the model" (story: Story) {
   report = grew(replayed(story))
   expect rows_of(report, 3) == expected.sorted()
   expect report.lines().filter_map(line => Time.read(line.cut(' ').0)).is_sorted()
+}
+
+fn Record.subject(self) -> Text { "the {@word()} by {@pid}/{@tid}" }
+
+// The tie that the history's record at `at` is the first change in, if there is one.
+fn tie_at(history: [Snapshot], at: Int) -> Text? {
+  change = history[at].record
+  if change.deed is not :ask(_) { return none }
+  tied = history[1..].map(snapshot => snapshot.record).filter(each => each.time == change.time)
+  if tied.first_where(each => each.deed is :ask(_)) != change { return none }
+  other = try tied.first_where(each => each.tid != change.tid and each.deed is not :exit)
+  "{change.subject()} has the same time as {other.subject()} (line {other.line}), "
+    + "so the lower thread id went first"
+}
+
+// The model says which events are refused. It gives no reasons, so those come from the real rules.
+fn refusal_at(history: [Snapshot], at: Int) -> Text? {
+  Snapshot { record, model, is_refused, .. } = history[at]
+  if not is_refused { return none }
+  :ask(request) = record.deed else panic("only a change is refused")
+  _ = model.real().after(request.real()) catch refusal {
+    return "{record.subject()} was ignored, because {refusal.reason}"
+  }
+
+  panic("the model refuses it")
+}
+
+test "check agrees with the model" (story: Story) {
+  var expected = List<(Int, Text)>()
+  for _, history in host_after(story.records()).histories {
+    for at in 1..history.size {
+      line = history[at].record.line
+      for found in [tie_at(history, at), refusal_at(history, at)] {
+        if found is some(doubt) { expected.push((line, "line {line}: {doubt}\n")) }
+      }
+    }
+  }
+
+  expect doubts(replayed(story)) == expected.sorted_by(each => each.0).map(each => each.1)
+}
+
+// The trace doesn't say that a lower id went first, so an answer that rests on that needs a doubt.
+test "if check finds no tie, no answer depends on the threads' ids" (story: Story) {
+  processes = replayed(story)
+  if doubts(processes).any(doubt => doubt.contains("has the same time")) { return }
+
+  flipped = replay_of(story.records().map(each => Record { ..each, tid: 9 - each.tid }))
+  expect grew(flipped) == grew(processes)
+  for name in SetName.all {
+    expect who(flipped, name, :sys_module, none) == who(processes, name, :sys_module, none)
+  }
+
+  for at in moments(story.records()) {
+    expect show(flipped, Time.units(at), none) == show(processes, Time.units(at), none)
+  }
+}
+
+test "check lists each of a process's ties once, and not times that are only close" {
+  processes = replay(plan_of([
+    "0 1 1 root",
+    "1799999999.123456781 1/2 1 drop bounding kill",
+    "1799999999.123456781 1/3 1 drop bounding bpf",
+    "1799999999.123456781 1/4 1 drop bounding chown",
+    "1799999999.123456782 1/2 2 drop bounding mknod",
+    "1799999999.123456783 1/3 2 fork 5",
+    "1799999999.123456784 1/3 3 drop bounding lease",
+    "1799999999.123456784 1/2 3 fork 6",
+  ]))
+  expect doubts(processes).map(doubt => copy doubt.cut(',').0) == [
+    "line 2: the drop by 1/2 has the same time as the drop by 1/3 (line 3)",
+    "line 7: the drop by 1/3 has the same time as the fork by 1/2 (line 8)",
+  ]
 }
 
 test "one long cell doesn't widen the other rows" {

@@ -103,6 +103,8 @@ pub fn text_of(records: [Record]) -> Text {
 
 pub fn Record.program(self) -> Text { "/bin/p{@line}" }
 
+pub fn Record.word(self) -> Text { @action().cut(' ').0 }
+
 fn Record.action(self) -> Text {
   match @deed {
     :start(seed) => {
