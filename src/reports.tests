@@ -106,63 +106,94 @@ test "show finds whichever process had the pid at that time" {
   expect show(processes, none, 2) == show(processes, 3, 2)
 }
 
-// A table's rows without its heading, each as its first columns and its last word.
-fn rows_of(report: Str, columns: Int) -> List<Text> {
-  rows = report.lines().map(line => line.words().list()).filter(words => not words.has("PID"))
-  rows.map(words => "{words[..columns].join(" ")} {words[words.size - 1]}").sorted()
+// A table's rows without its heading, each with one space between its words.
+fn rows_of(report: Str) -> List<Text> {
+  report.lines().map(line => line.words().list().join(" ")).filter(row => not row.contains("PID"))
 }
 
 // What `who` would say of this moment, after the times.
-fn holding_in(snapshot: Snapshot, name: SetName) -> Text? {
+fn holding_in(snapshot: Snapshot, name: SetName, cap: Capability) -> Text? {
   model = snapshot.model
-  if snapshot.record.deed is :exit or not set_in(model, name).has(:sys_module) { return none }
-  effective = if model.effective.has(:sys_module) { "yes" } else { "no" }
-  grant = if model.permitted.has(:sys_module) { "{snapshot.granted_at[:sys_module]})" } else { "-" }
-  "{effective} {snapshot.program} {grant}"
+  if snapshot.record.deed is :exit or not set_in(model, name).has(cap) { return none }
+  effective = if model.effective.has(cap) { "yes" } else { "no" }
+  if not model.permitted.has(cap) { return "{effective} {snapshot.program} -" }
+  credited = snapshot.grantors.first_where(each => each.line == snapshot.granted_at[cap])
+    else panic("the line is a start or an exec")
+  "{effective} {snapshot.program} {credited.text}"
 }
 
-fn expected_who(host: Host, name: SetName, after: Int) -> List<Text> {
+fn expected_who(host: Host, name: SetName, cap: Capability, after: Int?) -> List<Text> {
   var expected = List<Text>()
-  for _, history in host.histories {
+  for history in host.by_birth() {
+    holdings = history.map(snapshot => holding_in(snapshot, name, cap))
     for at, snapshot in history {
-      holding = holding_in(snapshot, name) else continue
-      if at > 0 and holding_in(history[at - 1], name) == holding { continue }
-      lost = history[at..].first_where(later => holding_in(later, name) != holding)?.record.time
-      if lost is some(time) and time < after { continue }
+      holding = holdings[at] else continue
+      if at > 0 and holdings[at - 1] == holding { continue }
+      lost = holdings[at..]
+        .find_where(later => later != holding)
+        .map(ahead => history[at + ahead].record.time)
+      if lost is some(time) and after is some(limit) and time < limit { continue }
       until = lost.map(time => seconds(time)) else "end"
       expected.push("{snapshot.pid} {seconds(snapshot.record.time)} {until} {holding}")
     }
   }
 
-  expected.sorted()
+  expected
 }
 
-test "who agrees with the model" (story: Story, name: SetName) {
+test "who agrees with the model" (story: Story) {
   host = host_after(story.records())
   processes = replayed(story)
-  for after in moments(story.records()) {
-    report = who(processes, name, :sys_module, Time.units(after))
-    expect rows_of(report, 5) == expected_who(host, name, after)
+  for name in SetName.all {
+    for cap in [Capability.setpcap, :net_raw, :sys_module] {
+      expect rows_of(who(processes, name, cap, none)) == expected_who(host, name, cap, none)
+    }
+
+    for after in moments(story.records()) {
+      expect rows_of(who(processes, name, :sys_module, Time.units(after)))
+        == expected_who(host, name, :sys_module, after)
+    }
   }
 }
 
+test "who begins a new row when a program execs itself" {
+  processes = replay(plan_of(["0 1 1 root", "1 1 2 exec /a uid=0", "2 1 3 exec /a uid=0"]))
+  expect rows_of(who(processes, :permitted, :checkpoint_restore, none)) == [
+    "1 0 1 yes /init start of /init in 1 at 0 (line 1)",
+    "1 1 2 yes /a exec of /a as root in 1 at 1 (line 2)",
+    "1 2 end yes /a exec of /a as root in 1 at 2 (line 3)",
+  ]
+}
+
 test "grew agrees with the model" (story: Story) {
-  var expected = List<Text>()
-  for _, history in host_after(story.records()).histories {
+  var expected = List<(Int, Text)>()
+  for history in host_after(story.records()).by_birth() {
     for at in 1..history.size {
-      Snapshot { record, pid, model, .. } = history[at]
+      Snapshot { record, pid, model, program, .. } = history[at]
+      step = "{seconds(record.time)} {pid} {record.line} {record.word()} {program}"
       for name in SetName.all {
         gained = set_in(model, name).difference(set_in(history[at - 1].model, name))
         if not gained.is_empty() {
-          expected.push("{seconds(record.time)} {pid} {record.line} {names(gained)}")
+          expected.push((record.time, "{step} {name.name} {names(gained)}"))
         }
       }
     }
   }
 
-  report = grew(replayed(story))
-  expect rows_of(report, 3) == expected.sorted()
-  expect report.lines().filter_map(line => Time.read(line.cut(' ').0)).is_sorted()
+  expect rows_of(grew(replayed(story))) == expected.sorted_by(row => row.0).map(row => row.1)
+}
+
+test "grew orders steps that are a nanosecond apart" {
+  processes = replay(plan_of([
+    "0 1 1 root",
+    "0 2 1 root",
+    "1799999999.123456789 1 2 capset permitted=all effective=all inheritable=kill",
+    "1799999999.123456788 2 2 capset permitted=all effective=all inheritable=bpf",
+  ]))
+  expect rows_of(grew(processes)) == [
+    "1799999999.123456788 2 4 capset /init inheritable bpf",
+    "1799999999.123456789 1 3 capset /init inheritable kill",
+  ]
 }
 
 fn Record.subject(self) -> Text { "the {@word()} by {@pid}/{@tid}" }

@@ -26,7 +26,19 @@ pub table Origin | nanoseconds: Int {
 // `who` picks one of the running processes. With no pause, it has the time of the move before it.
 pub data Move { who: u8, tid: ThreadId, pause: Pause?, deed: Deed }
 pub type Moves = List<Move> where it.size <= 24
-pub data Story { origin: Origin, first: Seed, moves: Moves, shuffle: u8 }
+pub type Rehearsals = Int where 0 <= it <= 3
+pub data Story { origin: Origin, first: Seed, rehearsals: Rehearsals, moves: Moves, shuffle: u8 }
+
+// The moves are spread thinly over many short lives. So in each rehearsal, the first process makes
+// all of their changes itself, which gives it a long history with several ties.
+fn Story.all_moves(self) -> List<Move> {
+  var moves: List<Move> = [Move { who: 0, tid: 1, pause: none, deed: :start(@first) }]
+  for _ in 0..@rehearsals {
+    moves += @moves.filter(move => move.deed is :ask(_)).map(move => Move { ..move, who: 0 })
+  }
+
+  moves + @moves
+}
 
 // Processes are numbered in the order in which the story makes them.
 pub data Record {
@@ -45,8 +57,7 @@ pub data Record {
 pub fn Story.records(self) -> List<Record> {
   var records = List<Record>(), pids = List<Int>(), exits = Map<Int, Int>()
   var time = @origin.nanoseconds
-  opening: List<Move> = [Move { who: 0, tid: 1, pause: none, deed: :start(@first) }]
-  for move in opening + @moves {
+  for move in @all_moves() {
     time += move.pause?.nanoseconds else 0
 
     // Pids count down, so a child's is often below its parent's, and are used again after an exit.
