@@ -1,5 +1,5 @@
 // The history of one process: its state after each of its events.
-import ./capabilities { CapSet, Capability, within_is_transitive }
+import ./capabilities { CapSet, Capability, operations_match_membership, within_is_transitive }
 import ./credentials { Credentials, Exec, Refusal }
 import ./events { Event }
 
@@ -53,8 +53,26 @@ fn State.image_after(self, event: Frozen<Event>, exec: Exec, ambient: CapSet) ->
 
 pub data Step { event: Frozen<Event>, state: State, refusal: Refusal? = none }
 
+// Whether the step records just what its event's rule makes of the state before it.
+pub spec fn Step.follows(self, before: State) -> Bool {
+  :change(change) = @event.action else return @refusal is none and @state == before
+  credentials = before.credentials.after(change) catch refusal {
+    return @refusal == refusal and @state == before
+  }
+
+  @refusal is none
+    and @state.credentials == credentials
+    and if change is :exec(exec) {
+      @state.image.program == exec.program
+    } else {
+      @state.image == before.image
+    }
+}
+
 // It has no steps until the process is born.
 pub type Life { pub readonly steps: List<Step> = [] }
+  claim every at in 1..@steps.size { @steps[at].follows(@steps[at - 1].state) }
+
   // Whatever has left the bounding set stays out of it.
   claim every later in 0..@steps.size {
     every earlier in 0..later {
@@ -68,7 +86,7 @@ pub fn Life.state(self) -> State { @steps[@steps.size - 1].state }
 
 pub fn Life.begin(edit self, event: Frozen<Event>, state: State) {
   require @steps.is_empty()
-  claim @steps.size == 1 and @steps[0].state.credentials == state.credentials
+  claim @steps.size == 1 and @steps[0] == Step { event, state }
 
   @steps.push(Step { event, state })
 }
@@ -78,10 +96,8 @@ pub fn Life.apply(edit self, event: Frozen<Event>) {
   require not @steps.is_empty()
 
   // It adds one step, and never rewrites the history.
-  claim @steps.size == old @steps.size + 1
-  claim every at in 0..old @steps.size {
-    @steps[at].state.credentials == (old @steps)[at].state.credentials
-  }
+  claim @steps.size == old @steps.size + 1 and @steps[old @steps.size].event == event
+  claim every at in 0..old @steps.size { @steps[at] == (old @steps)[at] }
 
   claim if event.action is not :change(:exec(_)) {
     @state().credentials.permitted.is_within((old self).state().credentials.permitted)
@@ -103,4 +119,22 @@ pub fn Life.apply(edit self, event: Frozen<Event>) {
   }
 
   @steps.push(step)
+}
+
+// A drop that was recorded took effect, unless the process lacked setpcap, and lasts.
+pub proof fn drop_stays_dropped(life: Life, at: Int, later: Int, capability: Capability) {
+  require 0 < at <= later < life.steps.size
+  require life.steps[at].event.action is :change(:drop_bounding(dropped))
+    and dropped.has(capability)
+  require life.steps[at].refusal is none
+    or life.steps[at - 1].state.credentials.effective.has(:setpcap)
+  claim not life.steps[later].state.credentials.bounding.has(capability)
+
+  :change(:drop_bounding(dropped)) = life.steps[at].event.action else return
+  before = life.steps[at - 1].state.credentials.bounding
+  after = life.steps[at].state.credentials.bounding
+  prove life.steps[at].follows(life.steps[at - 1].state)
+  prove after == before.without(dropped)
+  operations_match_membership(before, dropped, capability)
+  operations_match_membership(life.steps[later].state.credentials.bounding, after, capability)
 }
