@@ -3,11 +3,32 @@
 import ./events { BadTrace, Event }
 
 // One process, from its birth to its exit. A pid that's used again gets a new Script.
-pub data Script {
-  pid: u32,
+pub type Script {
+  pub readonly pid: u32,
 
   // An event's position here is its turn. Turn 0 is the `start`, or the parent's `fork`.
-  events: List<Frozen<Event>>,
+  pub readonly events: List<Frozen<Event>>,
+} where events.size > 0
+  claim newborn(@events[0].value) == @pid
+  claim every event in @events[1..] { is_own(event.value, @pid, @events[0].value) }
+
+// Whether a process that was born by `birth` could go on to have this event.
+spec fn is_own(event: Event, pid: u32, birth: Event) -> Bool {
+  event.pid == pid and event.time >= birth.time and event.action is not :start(_, _)
+}
+
+// The events that the process's own threads apply. The fork that began it is its parent's.
+pub spec fn own_events(events: [Frozen<Event>]) -> [Frozen<Event>] {
+  if events.size > 0 and events[0].action is :fork(_) { events[1..] } else { events }
+}
+
+spec fn copies(events: [Frozen<Event>], event: Event) -> Int {
+  events.count(each => each.value == event)
+}
+
+// How many times a replay of these scripts applies the event.
+pub spec fn turn_count(scripts: [Script], event: Event) -> Int {
+  scripts.sum(script => copies(own_events(script.events), event))
 }
 
 // One thread's stream: the position of its process's Script, and its turns in that.
@@ -18,12 +39,32 @@ pub type Plan {
   pub readonly threads: List<Thread>,
   child_by_line: Map<Int, Int>,
 }
+  claim every script in @scripts { is_in_order(script.events[1..]) }
+
+// The order that README.md gives, stated apart from the key that the code sorts by.
+pub spec fn is_in_order(events: [Frozen<Event>]) -> Bool {
+  every later in 0..events.size {
+    every earlier in 0..later { may_precede(events[earlier].value, events[later].value) }
+  }
+}
+
+spec fn may_precede(first: Event, second: Event) -> Bool {
+  if first.time != second.time { return first.time < second.time }
+  if (first.action is :exit) != (second.action is :exit) { return second.action is :exit }
+  if first.tid != second.tid { return first.tid < second.tid }
+  first.sequence <= second.sequence
+}
 
 pub fn Plan.of(take events: List<Event>) -> Plan fails BadTrace {
+  // No event is lost, repeated or made up.
+  claim if succeeds {
+    every event: Event { turn_count(result.scripts, event) == events.count_of(event) }
+  }
+
   var scripts = sort_into_scripts(events)
+  put_in_order(edit scripts)
   var threads = List<Thread>(), child_by_line = Map<Int, Int>()
-  for process, edit script in scripts {
-    script.events[1..].sort_by(event => order_in_process(event.value))
+  for process, script in scripts {
     check_ends_at_exit(script)
     threads.append(threads_of(process, script))
     if script.events[0].action is :fork(_) { child_by_line[script.events[0].line] = process }
@@ -37,6 +78,29 @@ pub fn Plan.of(take events: List<Event>) -> Plan fails BadTrace {
 
 // Returns the position of the Script that the event begins, if it's a fork.
 pub fn Plan.child_of(self, event: Event) -> Int? { @child_by_line.get(event.line) }
+
+fn put_in_order(edit scripts: List<Script>) {
+  claim every script in scripts { is_in_order(script.events[1..]) }
+  claim every event: Event { turn_count(scripts, event) == turn_count(old scripts, event) }
+
+  for at, edit script in scripts {
+    invariant every done in scripts[..at] { is_in_order(done.events[1..]) }
+    invariant every event: Event { turn_count(scripts, event) == turn_count(old scripts, event) }
+
+    script.sort()
+  }
+}
+
+fn Script.sort(edit self) {
+  claim is_in_order(@events[1..])
+  claim @pid == old @pid and @events[0] == old @events[0]
+  claim is_permutation(@events[1..], (old @events)[1..])
+  claim every event: Event {
+    copies(own_events(@events), event) == copies(own_events(old @events), event)
+  }
+
+  @events[1..].sort_by(event => order_in_process(event.value))
+}
 
 // The trace doesn't order two threads' events that have the same time. Going by their ids, and not
 // by their lines, gives the same answers however the threads' lines were merged.
@@ -55,25 +119,82 @@ fn newborn(event: Event) -> u32? {
 
 // Gives each event to the latest process to have been born with its pid.
 fn sort_into_scripts(take unsorted: List<Event>) -> List<Script> {
-  var events = List<Frozen<Event>>(), scripts = List<Script>()
-  for event in take unsorted { events.push(Frozen.of(event)) }
-  for event in events {
-    if newborn(event.value) is some(pid) { scripts.push(Script { pid, events: [event] }) }
+  claim if succeeds {
+    every event: Event { turn_count(result, event) == unsorted.count_of(event) }
   }
 
-  scripts.sort_by(script => (script.events[0].time, script.pid))
-  var processes_by_pid = Map<u32, List<Int>>()
-  for process, script in scripts { processes_by_pid.get_or_insert(script.pid, []).push(process) }
+  var events = List<Frozen<Event>>()
+  for event in take unsorted { events.push(Frozen.of(event)) }
+  prove every event: Event { copies(events, event) == (old unsorted).count_of(event) }
 
-  for event in take events {
+  var scripts = births(events), processes_by_pid = Map<u32, List<Int>>()
+  for process, script in scripts {
+    invariant every pid, processes in processes_by_pid {
+      every each in processes { 0 <= each < scripts.size and scripts[each].pid == pid }
+    }
+
+    processes_by_pid.get_or_insert(script.pid, []).push(process)
+  }
+
+  spec all = events
+  spec first = scripts
+  for at, event in take events {
+    invariant scripts.size == first.size
+      and every each in 0..first.size { scripts[each].pid == first[each].pid }
+    invariant every wanted: Event {
+      turn_count(scripts, wanted)
+        == if wanted.action is :start(_, _) {
+          copies(all, wanted)
+        } else {
+          copies(all[..at], wanted)
+        }
+    }
+
+    prove every wanted: Event {
+      copies(all[..at + 1], wanted) == copies(all[..at], wanted) + Int(event.value == wanted)
+    }
+
     if event.action is :start(_, _) { continue }
     candidates = processes_by_pid.get(event.pid) else fail unborn(event.value)
     born = candidates.partition_point(process => scripts[process].events[0].time <= event.time)
     if born == 0 { fail unborn(event.value) }
-    scripts[candidates[born - 1]].events.push(event)
+    give(edit scripts, candidates[born - 1], event)
   }
 
   scripts
+}
+
+// Returns a Script for each start and each fork, with just that event in it.
+fn births(events: [Frozen<Event>]) -> List<Script> {
+  claim every event: Event {
+    turn_count(result, event)
+      == if event.action is :start(_, _) { copies(events, event) } else { 0 }
+  }
+
+  var scripts = List<Script>()
+  for at, event in events {
+    invariant every wanted: Event {
+      turn_count(scripts, wanted)
+        == if wanted.action is :start(_, _) { copies(events[..at], wanted) } else { 0 }
+    }
+
+    if newborn(event.value) is some(pid) { scripts.push(Script { pid, events: [event] }) }
+  }
+
+  scripts.sort_by(script => (script.events[0].time, script.pid))
+  scripts
+}
+
+fn give(edit scripts: List<Script>, process: Int, take event: Frozen<Event>) {
+  proved require 0 <= process < scripts.size
+  proved require is_own(event.value, scripts[process].pid, scripts[process].events[0].value)
+  claim every wanted: Event {
+    turn_count(scripts, wanted) == turn_count(old scripts, wanted) + Int(event.value == wanted)
+  }
+
+  spec given = event
+  scripts[process].events.push(event)
+  prove own_events(scripts[process].events) == own_events((old scripts)[process].events) + [given]
 }
 
 fn unborn(event: Event) -> BadTrace {
