@@ -40,6 +40,47 @@ pub type Plan {
   child_by_line: Map<Int, Int>,
 }
   claim every script in @scripts { is_in_order(script.events[1..]) }
+  claim every script in @scripts {
+    has_no_gap(own_events(script.events)) and ends_at_exit(script.events)
+  }
+
+  // A pid is only used again after its exit, and at a later time.
+  claim exits_before_reuse(@scripts) and lives_never_overlap(@scripts)
+
+// Each event's number is its position among its thread's, counting from 1.
+spec fn has_no_gap(events: [Frozen<Event>]) -> Bool {
+  every at, event in events { event.sequence == thread_size(events[..at], event.tid) + 1 }
+}
+
+spec fn thread_size(events: [Frozen<Event>], tid: u32) -> Int {
+  events.count(event => event.tid == tid)
+}
+
+spec fn ends_at_exit(events: [Frozen<Event>]) -> Bool {
+  every turn in 0..events.size - 1 { events[turn].action is not :exit }
+}
+
+spec fn has_exit(script: Script) -> Bool {
+  any event in script.events { event.action is :exit }
+}
+
+spec fn exits_before_reuse(scripts: [Script]) -> Bool {
+  every later in 0..scripts.size {
+    every earlier in 0..later {
+      if scripts[earlier].pid == scripts[later].pid { has_exit(scripts[earlier]) }
+    }
+  }
+}
+
+spec fn lives_never_overlap(scripts: [Script]) -> Bool {
+  every later in 0..scripts.size {
+    every earlier in 0..later {
+      if scripts[earlier].pid == scripts[later].pid {
+        every event in scripts[earlier].events[1..] { event.time < scripts[later].events[0].time }
+      }
+    }
+  }
+}
 
 // The order that README.md gives, stated apart from the key that the code sorts by.
 pub spec fn is_in_order(events: [Frozen<Event>]) -> Bool {
@@ -65,6 +106,10 @@ pub fn Plan.of(take events: List<Event>) -> Plan fails BadTrace {
   put_in_order(edit scripts)
   var threads = List<Thread>(), child_by_line = Map<Int, Int>()
   for process, script in scripts {
+    invariant every done in scripts[..process] {
+      has_no_gap(own_events(done.events)) and ends_at_exit(done.events)
+    }
+
     check_ends_at_exit(script)
     threads.append(threads_of(process, script))
     if script.events[0].action is :fork(_) { child_by_line[script.events[0].line] = process }
@@ -80,10 +125,13 @@ pub fn Plan.of(take events: List<Event>) -> Plan fails BadTrace {
 pub fn Plan.child_of(self, event: Event) -> Int? { @child_by_line.get(event.line) }
 
 fn put_in_order(edit scripts: List<Script>) {
+  proved require lives_never_overlap(scripts)
+  claim lives_never_overlap(scripts)
   claim every script in scripts { is_in_order(script.events[1..]) }
   claim every event: Event { turn_count(scripts, event) == turn_count(old scripts, event) }
 
   for at, edit script in scripts {
+    invariant lives_never_overlap(scripts)
     invariant every done in scripts[..at] { is_in_order(done.events[1..]) }
     invariant every event: Event { turn_count(scripts, event) == turn_count(old scripts, event) }
 
@@ -123,24 +171,19 @@ fn sort_into_scripts(take unsorted: List<Event>) -> List<Script> {
     every event: Event { turn_count(result, event) == unsorted.count_of(event) }
   }
 
+  claim if succeeds { lives_never_overlap(result) }
+
   var events = List<Frozen<Event>>()
   for event in take unsorted { events.push(Frozen.of(event)) }
   prove every event: Event { copies(events, event) == (old unsorted).count_of(event) }
 
-  var scripts = births(events), processes_by_pid = Map<u32, List<Int>>()
-  for process, script in scripts {
-    invariant every pid, processes in processes_by_pid {
-      every each in processes { 0 <= each < scripts.size and scripts[each].pid == pid }
-    }
-
-    processes_by_pid.get_or_insert(script.pid, []).push(process)
-  }
+  var scripts = births(events)
+  processes_by_pid = index_by_pid(scripts)
 
   spec all = events
-  spec first = scripts
   for at, event in take events {
-    invariant scripts.size == first.size
-      and every each in 0..first.size { scripts[each].pid == first[each].pid }
+    invariant is_by_birth(scripts) and is_index(processes_by_pid, scripts, scripts.size)
+    invariant lives_never_overlap(scripts)
     invariant every wanted: Event {
       turn_count(scripts, wanted)
         == if wanted.action is :start(_, _) {
@@ -155,17 +198,43 @@ fn sort_into_scripts(take unsorted: List<Event>) -> List<Script> {
     }
 
     if event.action is :start(_, _) { continue }
-    candidates = processes_by_pid.get(event.pid) else fail unborn(event.value)
-    born = candidates.partition_point(process => scripts[process].events[0].time <= event.time)
-    if born == 0 { fail unborn(event.value) }
-    give(edit scripts, candidates[born - 1], event)
+    process = owner_of(event.value, scripts, processes_by_pid) else fail unborn(event.value)
+    give(edit scripts, process, event)
   }
 
   scripts
 }
 
+// Returns the latest process to have been born with the event's pid by its time.
+fn owner_of(event: Event, scripts: [Script], processes_by_pid: Map<u32, List<Int>>) -> Int? {
+  proved require is_by_birth(scripts), is_index(processes_by_pid, scripts, scripts.size)
+  claim if result is some(owner) {
+    0 <= owner < scripts.size and could_own(scripts[owner], event)
+  }
+
+  claim every later in (result else -1) + 1..scripts.size { not could_own(scripts[later], event) }
+
+  candidates = try processes_by_pid.get(event.pid)
+  born = candidates.partition_point(process => scripts[process].events[0].time <= event.time)
+  if born == 0 { none } else { candidates[born - 1] }
+}
+
+spec fn could_own(script: Script, event: Event) -> Bool {
+  script.pid == event.pid and script.events[0].time <= event.time
+}
+
+spec fn is_by_birth(scripts: [Script]) -> Bool {
+  every later in 0..scripts.size {
+    every earlier in 0..later {
+      scripts[earlier].events[0].time <= scripts[later].events[0].time
+    }
+  }
+}
+
 // Returns a Script for each start and each fork, with just that event in it.
 fn births(events: [Frozen<Event>]) -> List<Script> {
+  claim every script in result { script.events.size == 1 }
+  claim is_by_birth(result)
   claim every event: Event {
     turn_count(result, event)
       == if event.action is :start(_, _) { copies(events, event) } else { 0 }
@@ -185,6 +254,34 @@ fn births(events: [Frozen<Event>]) -> List<Script> {
   scripts
 }
 
+// Gives the positions of all of each pid's scripts, in order.
+fn index_by_pid(scripts: [Script]) -> Map<u32, List<Int>> {
+  claim is_index(result, scripts, scripts.size)
+
+  var index = Map<u32, List<Int>>()
+  for process, script in scripts {
+    invariant is_index(index, scripts, process)
+
+    index.get_or_insert(script.pid, []).push(process)
+  }
+
+  index
+}
+
+spec fn is_index(index: Map<u32, List<Int>>, scripts: [Script], end: Int) -> Bool {
+  0 <= end <= scripts.size
+    and (every pid, processes in index {
+      every at in 0..processes.size {
+        0 <= processes[at] < end
+          and scripts[processes[at]].pid == pid
+          and every earlier in 0..at { processes[earlier] < processes[at] }
+      }
+    })
+    and every process in 0..end {
+      index.get(scripts[process].pid) is some(processes) and processes.has(process)
+    }
+}
+
 fn give(edit scripts: List<Script>, process: Int, take event: Frozen<Event>) {
   proved require 0 <= process < scripts.size
   proved require is_own(event.value, scripts[process].pid, scripts[process].events[0].value)
@@ -202,6 +299,8 @@ fn unborn(event: Event) -> BadTrace {
 }
 
 fn check_ends_at_exit(script: Script) {
+  claim succeeds == ends_at_exit(script.events)
+
   exit = script.events.find_where(event => event.action is :exit) else return
   late = script.events.get(exit + 1) else return
   fail bad(
@@ -213,8 +312,18 @@ fn check_ends_at_exit(script: Script) {
 // A thread's numbers have to count up from 1 in the order of its turns. That finds an event that's
 // lost or repeated, and a time that runs backward.
 fn threads_of(process: Int, script: Script) -> List<Thread> {
+  claim succeeds == has_no_gap(own_events(script.events))
+
   var turns_by_tid = Map<u32, List<Int>>()
   for turn, event in script.events {
+    spec done = own_events(script.events[..turn])
+
+    invariant every tid: u32 {
+      (turns_by_tid.get(tid)?.size else 0) == thread_size(done, tid)
+    }
+
+    invariant has_no_gap(done)
+
     if turn == 0 and event.action is :fork(_) { continue }  // The parent's thread takes this turn.
     edit turns = turns_by_tid.get_or_insert(event.tid, [])
     turns.push(turn)
@@ -230,8 +339,18 @@ fn threads_of(process: Int, script: Script) -> List<Thread> {
 }
 
 fn check_reused_pids(scripts: [Script]) {
+  claim succeeds == exits_before_reuse(scripts)
+
   var running = Map<u32, Int>()
-  for script in scripts {
+  for at, script in scripts {
+    invariant every pid: u32 {
+      running.has(pid) == any earlier in 0..at {
+        scripts[earlier].pid == pid and not has_exit(scripts[earlier])
+      }
+    }
+
+    invariant exits_before_reuse(scripts[..at])
+
     birth = script.events[0]
     if running.get(script.pid) is some(line) {
       fail bad(
