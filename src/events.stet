@@ -34,9 +34,20 @@ pub data BadTrace { line: Int, problem: Text }
 
 type BadLine { problem: Text }
 
+// So a line's number names one event.
+pub spec fn lines_rise(events: [Event]) -> Bool {
+  every later in 0..events.size {
+    every earlier in 0..later { events[earlier].line < events[later].line }
+  }
+}
+
 pub fn parse(input: [u8]) -> List<Event> fails BadTrace {
+  claim if succeeds { lines_rise(result) }
+
   var events = List<Event>(), line = 0, rest = input
   while not rest.is_empty() {
+    invariant lines_rise(events) and every event in events { event.line <= line }
+
     line += 1
 
     // Half of a line can look like a whole one, as "fork 12" does when it's cut from "fork 123".

@@ -1,7 +1,9 @@
 // Sorts a trace's events into processes and threads, and refuses a trace whose order is impossible.
 // Every event in a plan gets its turn, so a replay can't wait forever.
-import ./events { BadTrace, Event }
-import ./scripts { Script, is_in_order, lives_never_overlap, own_events, scripts_of, turn_count }
+import ./events { BadTrace, Event, lines_rise }
+import ./scripts {
+  Script, are_made_from, is_in_order, lives_never_overlap, own_events, scripts_of, turn_count,
+}
 
 // One thread's stream: the position of its process's Script, and its turns in that.
 pub data Thread { process: Int, turns: List<Int> }
@@ -18,6 +20,29 @@ pub type Plan {
 
   // A pid is only used again after its exit, and at a later time.
   claim exits_before_reuse(@scripts) and lives_never_overlap(@scripts)
+
+  claim every event: Event { turn_count(@scripts, event) <= 1 }
+
+  // Each fork leads to the Script that it begins.
+  claim every script in @scripts {
+    every event in script.events {
+      if event.action is :fork(_) {
+        @child_by_line.get(event.line) is some(child)
+          and 0 <= child < @scripts.size
+          and @scripts[child].events[0] == event
+      }
+    }
+  }
+
+proof fn lines_name_one_event(events: [Event]) {
+  require lines_rise(events)
+  claim every event: Event { events.count_of(event) <= 1 }
+  claim every a in events {
+    every b in events {
+      if a.line == b.line { a == b }
+    }
+  }
+}
 
 // Each event's number is its position among its thread's, counting from 1.
 spec fn has_no_gap(events: [Frozen<Event>]) -> Bool {
@@ -45,16 +70,29 @@ spec fn exits_before_reuse(scripts: [Script]) -> Bool {
 }
 
 pub fn Plan.of(take events: List<Event>) -> Plan fails BadTrace {
+  proved require lines_rise(events)
+
   // No event is lost, repeated or made up.
   claim if succeeds {
     every event: Event { turn_count(result.scripts, event) == events.count_of(event) }
   }
 
+  claim if succeeds { are_made_from(result.scripts, events) }
+
+  proof lines_name_one_event(events)
   scripts = scripts_of(events)
   var threads = List<Thread>(), child_by_line = Map<Int, Int>()
   for process, script in scripts {
     invariant every done in scripts[..process] {
       has_no_gap(own_events(done.events)) and ends_at_exit(done.events)
+    }
+
+    invariant every line, child in child_by_line {
+      0 <= child < process and scripts[child].events[0].line == line
+    }
+
+    invariant every done in scripts[..process] {
+      if done.events[0].action is :fork(_) { child_by_line.has(done.events[0].line) }
     }
 
     check_ends_at_exit(script)

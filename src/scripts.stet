@@ -30,6 +30,21 @@ pub spec fn turn_count(scripts: [Script], event: Event) -> Int {
   scripts.sum(script => copies(own_events(script.events), event))
 }
 
+// An event that's applied once is at just one turn of one process.
+pub proof fn one_turn(scripts: [Script], process: Int, turn: Int, other: Int, other_turn: Int) {
+  require 0 <= process < scripts.size and 0 < turn < scripts[process].events.size
+  require 0 <= other < scripts.size and 0 < other_turn < scripts[other].events.size
+  require scripts[process].events[turn] == scripts[other].events[other_turn]
+  require turn_count(scripts, scripts[process].events[turn].value) <= 1
+  claim process == other and turn == other_turn
+
+  event = scripts[process].events[turn].value
+  prove copies(own_events(scripts[process].events), event) >= 1
+  prove copies(own_events(scripts[other].events), event) >= 1
+  prove process == other
+  prove copies(own_events(scripts[process].events), event) <= 1
+}
+
 // The order that README.md gives, stated apart from the key that the code sorts by.
 pub spec fn is_in_order(events: [Frozen<Event>]) -> Bool {
   every later in 0..events.size {
@@ -55,8 +70,21 @@ pub spec fn lives_never_overlap(scripts: [Script]) -> Bool {
   }
 }
 
+// The scripts have only the trace's events, and each of its starts and forks begins one of them.
+pub spec fn are_made_from(scripts: [Script], events: [Event]) -> Bool {
+  (every script in scripts {
+    every event in script.events { events.has(event.value) }
+  })
+    and every event in events {
+      if event.action is :start(_, _) | :fork(_) {
+        any script in scripts { script.events[0].value == event }
+      }
+    }
+}
+
 // Returns the scripts in order of birth.
 pub fn scripts_of(take events: List<Event>) -> List<Script> fails BadTrace {
+  claim if succeeds { are_made_from(result, events) }
   claim if succeeds {
     every event: Event { turn_count(result, event) == events.count_of(event) }
   }
@@ -76,12 +104,15 @@ fn sort_into_scripts(take unsorted: List<Event>) -> List<Script> {
     every event: Event { turn_count(result, event) == unsorted.count_of(event) }
   }
 
-  claim if succeeds { lives_never_overlap(result) }
+  claim if succeeds {
+    lives_never_overlap(result) and are_made_from(result, unsorted)
+  }
 
   var events = List<Frozen<Event>>()
   for event in take unsorted { events.push(Frozen.of(event)) }
   prove every event: Event { copies(events, event) == (old unsorted).count_of(event) }
 
+  prove events.map(event => event.value) == old unsorted
   var scripts = births(events)
   processes_by_pid = index_by_pid(scripts)
 
@@ -89,6 +120,7 @@ fn sort_into_scripts(take unsorted: List<Event>) -> List<Script> {
   for at, event in take events {
     invariant is_by_birth(scripts) and is_index(processes_by_pid, scripts, scripts.size)
     invariant lives_never_overlap(scripts)
+    invariant are_made_from(scripts, old unsorted)
     invariant every wanted: Event {
       turn_count(scripts, wanted)
         == if wanted.action is :start(_, _) {
@@ -123,6 +155,13 @@ fn newborn(event: Event) -> u32? {
 fn births(events: [Frozen<Event>]) -> List<Script> {
   claim every script in result { script.events.size == 1 }
   claim is_by_birth(result)
+  claim every script in result { events.has(script.events[0]) }
+  claim every event in events {
+    if event.action is :start(_, _) | :fork(_) {
+      any script in result { script.events[0] == event }
+    }
+  }
+
   claim every event: Event {
     turn_count(result, event)
       == if event.action is :start(_, _) { copies(events, event) } else { 0 }
@@ -217,15 +256,22 @@ fn put_in_order(edit scripts: List<Script>) {
   proved require lives_never_overlap(scripts)
   claim lives_never_overlap(scripts)
   claim every script in scripts { is_in_order(script.events[1..]) }
+  claim scripts.size == old scripts.size
+  claim every at, script in scripts { has_same_events(script, (old scripts)[at]) }
   claim every event: Event { turn_count(scripts, event) == turn_count(old scripts, event) }
 
   for at, edit script in scripts {
     invariant lives_never_overlap(scripts)
+    invariant every each, now in scripts { has_same_events(now, (old scripts)[each]) }
     invariant every done in scripts[..at] { is_in_order(done.events[1..]) }
     invariant every event: Event { turn_count(scripts, event) == turn_count(old scripts, event) }
 
     script.sort()
   }
+}
+
+spec fn has_same_events(sorted: Script, script: Script) -> Bool {
+  sorted.events[0] == script.events[0] and every event in sorted.events { script.events.has(event) }
 }
 
 fn Script.sort(edit self) {
