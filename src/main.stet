@@ -5,8 +5,9 @@ import system
 import ./capabilities { read_capability }
 import ./credentials { SetName }
 import ./events { BadTrace, Time }
+import ./host { Process }
 import ./plan { Plan }
-import ./replay { Process, replay }
+import ./replay { replay }
 import ./reports
 
 // Replays a trace of fork, exec, capset and drop events. A TRACE of - is standard input.

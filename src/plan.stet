@@ -26,10 +26,10 @@ pub type Plan {
   // Each fork leads to the Script that it begins.
   claim every script in @scripts {
     every event in script.events {
-      if event.action is :fork(_) {
-        @child_by_line.get(event.line) is some(child)
-          and 0 <= child < @scripts.size
-          and @scripts[child].events[0] == event
+      if @child_by_line.get(event.line) is some(child) {
+        0 <= child < @scripts.size and @scripts[child].events[0] == event
+      } else {
+        event.action is not :fork(_)
       }
     }
   }

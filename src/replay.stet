@@ -1,50 +1,26 @@
 // Replays every thread's stream at once. A thread waits only for its own process: for the fork that
 // begins it, and for the earlier events of its other threads.
 import tasks
-import ./events { Event }
-import ./life { Life, State, Step }
+import ./host { LifeTable, Process }
 import ./plan { Plan, Thread }
 
-shared port Lives = LifeTable { step_count, state, begin, apply, steps }
-
-// There's one Life for each of the plan's scripts, at the same position.
-type LifeTable { lives: List<Life> }
-
-fn LifeTable.new(plan: Plan) -> LifeTable {
-  LifeTable { lives: List.filled(plan.scripts.size, Life.new()) }
-}
-
-fn LifeTable.step_count(self, process: Int) -> Int { @lives[process].steps.size }
-
-fn LifeTable.state(self, process: Int) -> State {
-  claim result.credentials == @lives[process].steps.last()?.state.credentials
-
-  @lives[process].state()
-}
-
-fn LifeTable.steps(self, process: Int) -> List<Step> { @lives[process].steps }
-
-fn LifeTable.begin(edit self, process: Int, event: Frozen<Event>, state: State) {
-  claim @lives[process].steps.first()?.state.credentials == state.credentials
-
-  @lives[process].begin(event, state)
-}
-
-fn LifeTable.apply(edit self, process: Int, event: Frozen<Event>) { @lives[process].apply(event) }
+shared port Lives = LifeTable { step_count, steps, start, begin_child, apply, processes }
 
 // An event's thread waits on the key that's derived from its line.
 const turn_came = tasks.Notify.new()
 
-pub data Process { pid: u32, steps: List<Step> }
-
 // Returns the processes in order of birth.
-pub fn replay(plan: Plan) -> List<Process> {
-  with Lives = LifeTable.new(plan) {
-    run_threads(plan)
-    List.filled_by(plan.scripts.size, process => Process {
-      pid: plan.scripts[process].pid,
-      steps: Lives.steps(process),
-    })
+pub fn replay(take plan: Plan) -> List<Process> {
+  // Proofs can't follow the table through the tasks, so this ties its two ends to the caller's.
+  claim before LifeTable.new(given) { identical(given.value, plan) }
+  claim if succeeds {
+    last LifeTable.processes returned finished and finished == result
+  }
+
+  frozen = Frozen.of(plan)
+  with Lives = LifeTable.new(frozen) {
+    run_threads(frozen.value)
+    Lives.processes()
   }
 }
 
@@ -64,29 +40,23 @@ fn take_turn(plan: Plan, process: Int, turn: Int) {
   if not is_due or not tasks.yield_now() { fail NoAnswer {} }
 
   match event.action {
-    :start(program, credentials) =>
-      Lives.begin(process, event, State.at_start(event, program, credentials))
-    :fork(_) => {
-      child = plan.child_of(event.value) else panic("every fork has a script")
-      fork(process, child, event)
-      wake(plan, child, 1)
-    }
-    :change(_) | :exit => Lives.apply(process, event)
+    :start(_, _) => Lives.start(process)
+    :fork(_) => wake(plan, fork(process), 1)
+    :change(_) | :exit => Lives.apply(process)
   }
 
   wake(plan, process, turn + 1)
 }
 
-fn fork(parent: Int, child: Int, event: Frozen<Event>) {
-  // The child begins once, with all of one reading of its parent.
-  claim Lives.begin.calls.size == 1
-  claim before Lives.begin(born, _, copied) {
-    born == child and last Lives.state(parent) returned seen and identical(seen, copied)
-  }
+// Returns the child's position. No thread sees a child whose parent hasn't recorded the fork.
+fn fork(parent: Int) -> Int {
+  claim Lives.begin_child.calls.size == 1
+  claim before Lives.apply(process) { process == parent and Lives.begin_child(parent) returned _ }
 
   atomic Lives {
-    Lives.begin(child, event, Lives.state(parent))
-    Lives.apply(parent, event)
+    child = Lives.begin_child(parent)
+    Lives.apply(parent)
+    child
   }
 }
 

@@ -93,7 +93,7 @@ fn keeps_the_rules(plan: Plan) -> Bool {
 }
 
 fn replay_under_watch(plan: Plan) {
-  with Lives = LifeTable.new(plan) {
+  with Lives = LifeTable.new(Frozen.of(plan)) {
     always(() => keeps_the_rules(plan), () => run_threads(plan))
     for process, script in plan.scripts { expect Lives.step_count(process) == script.events.size }
   }
@@ -158,8 +158,9 @@ fn calls_of(plan: Plan, records: [Record], thread: Thread) -> List<Call<Record, 
     event = plan.scripts[thread.process].events[turn]
     concurrency_check.call(records[event.line - 1], Timing { gaps: [0s, 1ms, 20ms] }, _ => {
       take_turn(plan, thread.process, turn) catch _ { panic("nothing cancels the replay") }
+      latest = Lives.steps(thread.process).last() else panic("the turn has been taken")
       child = plan.child_of(event.value).map(born => Lives.steps(born)[0].state.credentials)
-      Outcome { own: Lives.state(thread.process).credentials, child }
+      Outcome { own: latest.state.credentials, child }
     })
   })
 }
@@ -167,7 +168,7 @@ fn calls_of(plan: Plan, records: [Record], thread: Thread) -> List<Call<Record, 
 test "concurrent threads get the results of some sequential order of the trace" (story: Story) {
   records = story.records()
   plan = plan_for(records)
-  with Lives = LifeTable.new(plan) {
+  with Lives = LifeTable.new(Frozen.of(plan)) {
     calls =
       concurrency_check.merge(tasks.map(plan.threads, thread => calls_of(plan, records, thread)))
     expect calls.size == records.size and calls.all(call => call.result is not none)

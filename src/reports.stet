@@ -2,9 +2,9 @@
 import ./capabilities { Capability }
 import ./credentials { SetName }
 import ./events { Event, Time, time_text }
+import ./host { Process }
 import ./life { Grant, State, Step }
 import ./queries
-import ./replay { Process }
 
 // With no time, this shows the end of the trace.
 pub fn show(processes: [Process], at: Time?, pid: u32?) -> Text {
