@@ -1,6 +1,7 @@
 // The history of every process, as far as a replay has got. A thread only says which process goes
 // next, and the event comes from the plan. So these claims hold however the threads are scheduled.
-import ./life { Life, State, Step }
+import ./capabilities { Capability, operations_match_membership }
+import ./life { Life, State, Step, drop_stays_dropped }
 import ./plan { Plan }
 import ./scripts { Script, one_turn }
 
@@ -113,4 +114,62 @@ pub fn LifeTable.processes(self) -> List<Process> {
     pid: @plan.scripts[process].pid,
     steps: @lives[process].steps,
   })
+}
+
+// Whether `child` was forked by `parent`, at a turn after `at`.
+pub spec fn LifeTable.is_forked_after(self, parent: Int, at: Int, child: Int) -> Bool {
+  0 <= parent < @lives.size
+    and 0 <= child < @lives.size
+    and any turn, step in @lives[parent].steps {
+      turn > at and @lives[child].steps.first()?.event == step.event
+    }
+}
+
+pub spec fn LifeTable.never_has_in_bounding(self, process: Int, capability: Capability) -> Bool {
+  0 <= process < @lives.size
+    and every step in @lives[process].steps { not step.state.credentials.bounding.has(capability) }
+}
+
+// `heirs` is a child that was forked after the drop, then any child of that one, and so on.
+pub proof fn drop_reaches_heirs(
+  table: LifeTable,
+  process: Int,
+  at: Int,
+  capability: Capability,
+  heirs: [Int],
+) {
+  require 0 <= process < table.lives.size and table.lives[process].drops(at, capability)
+  require heirs.size > 0 and table.is_forked_after(process, at, heirs[0])
+  require every next in 1..heirs.size { table.is_forked_after(heirs[next - 1], 0, heirs[next]) }
+  claim every heir in heirs { table.never_has_in_bounding(heir, capability) }
+
+  if heirs.size == 1 {
+    drop_stays_dropped(table.lives[process], at, at, capability)
+    child_lacks_too(table, process, at, heirs[0], capability)
+  } else {
+    drop_reaches_heirs(table, process, at, capability, heirs[..heirs.size - 1])
+    child_lacks_too(table, heirs[heirs.size - 2], 0, heirs[heirs.size - 1], capability)
+  }
+}
+
+proof fn child_lacks_too(
+  table: LifeTable,
+  parent: Int,
+  at: Int,
+  child: Int,
+  capability: Capability,
+) {
+  require 0 <= at and table.is_forked_after(parent, at, child)
+  require not table.lives[parent].steps[at].state.credentials.bounding.has(capability)
+  claim table.never_has_in_bounding(child, capability)
+
+  lacking = table.lives[parent].steps[at].state.credentials.bounding
+  inherited = table.lives[child].steps[0].state.credentials.bounding
+  prove inherited.is_within(lacking)
+  operations_match_membership(inherited, lacking, capability)
+  prove every step in table.lives[child].steps {
+    not step.state.credentials.bounding.has(capability)
+  } by {
+    operations_match_membership(step.state.credentials.bounding, inherited, capability)
+  }
 }

@@ -121,13 +121,16 @@ pub fn Life.apply(edit self, event: Frozen<Event>) {
   @steps.push(step)
 }
 
-// A drop that was recorded took effect, unless the process lacked setpcap, and lasts.
-pub proof fn drop_stays_dropped(life: Life, at: Int, later: Int, capability: Capability) {
-  require 0 < at <= later < life.steps.size
-  require life.steps[at].event.action is :change(:drop_bounding(dropped))
+// Whether that step is a drop of the capability from the bounding set, which had to take effect.
+pub spec fn Life.drops(self, at: Int, capability: Capability) -> Bool {
+  0 < at < @steps.size
+    and @steps[at].event.action is :change(:drop_bounding(dropped))
     and dropped.has(capability)
-  require life.steps[at].refusal is none
-    or life.steps[at - 1].state.credentials.effective.has(:setpcap)
+    and (@steps[at].refusal is none or @steps[at - 1].state.credentials.effective.has(:setpcap))
+}
+
+pub proof fn drop_stays_dropped(life: Life, at: Int, later: Int, capability: Capability) {
+  require life.drops(at, capability) and at <= later < life.steps.size
   claim not life.steps[later].state.credentials.bounding.has(capability)
 
   :change(:drop_bounding(dropped)) = life.steps[at].event.action else return
