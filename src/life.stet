@@ -8,11 +8,19 @@ pub type Source = start | root | file
 // An event that put capabilities in a permitted set. It may be an ancestor's.
 pub data Grant { capabilities: CapSet, source: Source, program: Text, event: Frozen<Event> }
 
-// What the latest exec left. The first of the grants that has a capability is the one that gave it.
+// What the latest exec left. Its grants go from the latest to the earliest.
 pub data Image { program: Text, grants: List<Grant> }
 
 // All that a fork hands to the child.
-pub data State { credentials: Credentials, image: Frozen<Image> }
+pub type State { pub readonly credentials: Credentials, pub readonly image: Frozen<Image> }
+  // Each permitted capability is credited to just one start or exec.
+  claim every capability: Capability {
+    if @credentials.permitted.has(capability) { credits(@image.grants, capability) == 1 }
+  }
+
+spec fn credits(grants: [Grant], capability: Capability) -> Int {
+  grants.count(grant => grant.capabilities.has(capability))
+}
 
 pub fn State.at_start(event: Frozen<Event>, program: Str, credentials: Credentials) -> State {
   grant = Grant { capabilities: credentials.permitted, source: :start, program, event }
@@ -35,17 +43,67 @@ fn State.after(self, event: Frozen<Event>) -> State fails Refusal {
     @image
   }
 
+  prove every capability: Capability {
+    if credentials.permitted.has(capability) { credits(image.grants, capability) == 1 }
+  } by {
+    if change is :exec(exec) {
+      operations_match_membership(@credentials.granted_by(exec), credentials.ambient, capability)
+    } else {
+      operations_match_membership(credentials.permitted, @credentials.permitted, capability)
+    }
+  }
+
   State { credentials, image }
 }
 
 // What the exec doesn't grant itself is carried by the ambient set, and keeps its earlier grant.
 fn State.image_after(self, event: Frozen<Event>, exec: Exec, ambient: CapSet) -> Image {
+  proved require ambient.is_within(@credentials.permitted)
+  claim result.program == exec.program
+  claim every capability: Capability {
+    credits(result.grants, capability)
+      == Int(@credentials.granted_by(exec).has(capability) or ambient.has(capability))
+  }
+
   granted = @credentials.granted_by(exec)
   source: Source = if @credentials.runs_as_root(exec) { :root } else { :file }
   var grants: List<Grant> = [Grant { capabilities: granted, source, program: exec.program, event }]
-  for earlier in @image.grants {
+  for at, earlier in @image.grants {
+    invariant every capability: Capability {
+      credits(grants, capability)
+        == if granted.has(capability) {
+          1
+        } else if ambient.has(capability) {
+          credits(@image.grants[..at], capability)
+        } else {
+          0
+        }
+    }
+
     carried = earlier.capabilities.intersection(ambient).without(granted)
+    prove every capability: Capability {
+      carried.has(capability)
+        == (earlier.capabilities.has(capability)
+          and ambient.has(capability)
+          and not granted.has(capability))
+    }
+
+    prove every capability: Capability {
+      if carried.is_empty() { not carried.has(capability) }
+    }
+
+    prove every capability: Capability {
+      credits(@image.grants[..at + 1], capability)
+        == credits(@image.grants[..at], capability) + Int(earlier.capabilities.has(capability))
+    }
+
     if not carried.is_empty() { grants.push(Grant { ..earlier, capabilities: carried }) }
+  }
+
+  prove every capability: Capability {
+    if ambient.has(capability) { @credentials.permitted.has(capability) }
+  } by {
+    operations_match_membership(ambient, @credentials.permitted, capability)
   }
 
   Image { program: exec.program, grants }
