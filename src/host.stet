@@ -148,6 +148,8 @@ pub proof fn drop_reaches_heirs(
     child_lacks_too(table, process, at, heirs[0], capability)
   } else {
     drop_reaches_heirs(table, process, at, capability, heirs[..heirs.size - 1])
+
+    // The last heir's parent lacked it from birth.
     child_lacks_too(table, heirs[heirs.size - 2], 0, heirs[heirs.size - 1], capability)
   }
 }
@@ -166,7 +168,6 @@ proof fn child_lacks_too(
   lacking = table.lives[parent].steps[at].state.credentials.bounding
   inherited = table.lives[child].steps[0].state.credentials.bounding
   prove inherited.is_within(lacking)
-  operations_match_membership(inherited, lacking, capability)
   prove every step in table.lives[child].steps {
     not step.state.credentials.bounding.has(capability)
   } by {

@@ -49,6 +49,7 @@ fn State.after(self, event: Frozen<Event>) -> State fails Refusal {
     if change is :exec(exec) {
       operations_match_membership(@credentials.granted_by(exec), credentials.ambient, capability)
     } else {
+      // Any other change keeps the grants, and can only shrink the permitted set.
       operations_match_membership(credentials.permitted, @credentials.permitted, capability)
     }
   }
@@ -92,18 +93,11 @@ fn State.image_after(self, event: Frozen<Event>, exec: Exec, ambient: CapSet) ->
       if carried.is_empty() { not carried.has(capability) }
     }
 
-    prove every capability: Capability {
-      credits(@image.grants[..at + 1], capability)
-        == credits(@image.grants[..at], capability) + Int(earlier.capabilities.has(capability))
-    }
-
     if not carried.is_empty() { grants.push(Grant { ..earlier, capabilities: carried }) }
   }
 
   prove every capability: Capability {
     if ambient.has(capability) { @credentials.permitted.has(capability) }
-  } by {
-    operations_match_membership(ambient, @credentials.permitted, capability)
   }
 
   Image { program: exec.program, grants }
@@ -129,6 +123,7 @@ pub spec fn Step.follows(self, before: State) -> Bool {
 
 // It has no steps until the process is born.
 pub type Life { pub readonly steps: List<Step> = [] }
+  // Each step after the birth is what its event's rule gives.
   claim every at in 1..@steps.size { @steps[at].follows(@steps[at - 1].state) }
 
   // Whatever has left the bounding set stays out of it.
@@ -194,7 +189,8 @@ pub proof fn drop_stays_dropped(life: Life, at: Int, later: Int, capability: Cap
   :change(:drop_bounding(dropped)) = life.steps[at].event.action else return
   before = life.steps[at - 1].state.credentials.bounding
   after = life.steps[at].state.credentials.bounding
-  prove life.steps[at].follows(life.steps[at - 1].state)
+
+  // The step follows the rule for a drop, and each later set is within this one.
   prove after == before.without(dropped)
   operations_match_membership(before, dropped, capability)
   operations_match_membership(life.steps[later].state.credentials.bounding, after, capability)

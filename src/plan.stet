@@ -13,6 +13,7 @@ pub type Plan {
   pub readonly threads: List<Thread>,
   child_by_line: Map<Int, Int>,
 }
+  // Each process's events are in the trace's order, with none missing and none after its exit.
   claim every script in @scripts { is_in_order(script.events[1..]) }
   claim every script in @scripts {
     has_no_gap(own_events(script.events)) and ends_at_exit(script.events)
@@ -21,6 +22,7 @@ pub type Plan {
   // A pid is only used again after its exit, and at a later time.
   claim exits_before_reuse(@scripts) and lives_never_overlap(@scripts)
 
+  // No event has two turns, so a child has just one parent.
   claim every event: Event { turn_count(@scripts, event) <= 1 }
 
   // Each fork leads to the Script that it begins.
@@ -159,8 +161,6 @@ fn check_reused_pids(scripts: [Script]) {
         scripts[earlier].pid == pid and not has_exit(scripts[earlier])
       }
     }
-
-    invariant exits_before_reuse(scripts[..at])
 
     birth = script.events[0]
     if running.get(script.pid) is some(line) {

@@ -41,8 +41,6 @@ pub proof fn one_turn(scripts: [Script], process: Int, turn: Int, other: Int, ot
   event = scripts[process].events[turn].value
   prove copies(own_events(scripts[process].events), event) >= 1
   prove copies(own_events(scripts[other].events), event) >= 1
-  prove process == other
-  prove copies(own_events(scripts[process].events), event) <= 1
 }
 
 // The order that README.md gives, stated apart from the key that the code sorts by.
@@ -203,6 +201,7 @@ fn index_by_pid(scripts: [Script]) -> Map<u32, List<Int>> {
   index
 }
 
+// Whether the index has just the scripts before `end`.
 spec fn is_index(index: Map<u32, List<Int>>, scripts: [Script], end: Int) -> Bool {
   0 <= end <= scripts.size
     and (every pid, processes in index {
@@ -235,6 +234,7 @@ spec fn could_own(script: Script, event: Event) -> Bool {
   script.pid == event.pid and script.events[0].time <= event.time
 }
 
+// Adds the event to the end of that process's script.
 fn give(edit scripts: List<Script>, process: Int, take event: Frozen<Event>) {
   proved require 0 <= process < scripts.size
   proved require is_own(event.value, scripts[process].pid, scripts[process].events[0].value)
@@ -260,14 +260,7 @@ fn put_in_order(edit scripts: List<Script>) {
   claim every at, script in scripts { has_same_events(script, (old scripts)[at]) }
   claim every event: Event { turn_count(scripts, event) == turn_count(old scripts, event) }
 
-  for at, edit script in scripts {
-    invariant lives_never_overlap(scripts)
-    invariant every each, now in scripts { has_same_events(now, (old scripts)[each]) }
-    invariant every done in scripts[..at] { is_in_order(done.events[1..]) }
-    invariant every event: Event { turn_count(scripts, event) == turn_count(old scripts, event) }
-
-    script.sort()
-  }
+  for edit script in scripts { script.sort() }
 }
 
 spec fn has_same_events(sorted: Script, script: Script) -> Bool {
