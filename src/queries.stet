@@ -11,6 +11,22 @@ pub fn state_at(steps: [Step], time: Time) -> State? {
   if step.event.action is :exit { none } else { step.state }
 }
 
+// The claims use these in place of `holds` and `Credentials.set`, so that a slip in one is found.
+pub spec fn is_in_set(step: Step, name: SetName, capability: Capability) -> Bool {
+  credentials = step.state.credentials
+  match name {
+    :permitted => credentials.permitted.has(capability)
+    :effective => credentials.effective.has(capability)
+    :inheritable => credentials.inheritable.has(capability)
+    :bounding => credentials.bounding.has(capability)
+    :ambient => credentials.ambient.has(capability)
+  }
+}
+
+pub spec fn is_held(step: Step, name: SetName, capability: Capability) -> Bool {
+  is_in_set(step, name, capability) and step.event.action is not :exit
+}
+
 // The steps from `first` to just before `end`. The step at `end`, if there is one, ended the span.
 pub data Span { first: Int, end: Int }
 
@@ -19,21 +35,21 @@ pub data Span { first: Int, end: Int }
 pub fn holdings(steps: [Step], name: SetName, capability: Capability) -> List<Span> {
   // Every step at which the process has it is in a span, and no other step is.
   claim every at in 0..steps.size {
-    if holds(steps[at], name, capability) {
+    if is_held(steps[at], name, capability) {
       any span in result { span.first <= at < span.end }
     }
   }
 
   claim every span in result {
     0 <= span.first < span.end <= steps.size
-      and every at in span.first..span.end { holds(steps[at], name, capability) }
+      and every at in span.first..span.end { is_held(steps[at], name, capability) }
   }
 
   var spans = List<Span>()
   for at, step in steps {
     invariant every span in spans {
       0 <= span.first < span.end <= at
-        and every done in span.first..span.end { holds(steps[done], name, capability) }
+        and every done in span.first..span.end { is_held(steps[done], name, capability) }
     }
 
     if not holds(step, name, capability) { continue }
@@ -77,8 +93,8 @@ pub fn gained_at(steps: [Step], at: Int, name: SetName) -> CapSet {
   claim every capability: Capability {
     result.has(capability)
       == (at > 0
-        and steps[at].state.credentials.set(name).has(capability)
-        and not steps[at - 1].state.credentials.set(name).has(capability))
+        and is_in_set(steps[at], name, capability)
+        and not is_in_set(steps[at - 1], name, capability))
   }
 
   if at == 0 { return no_caps }
