@@ -40,13 +40,20 @@ A SET is `none`, `all`, a list such as `chown,CAP_KILL` or `all,-sys_module`, or
 Lines may come in any order. A child waits for its fork, and a process's events go by time. At one time, its birth is first, its exit is last, and the rest go by thread id and then by sequence number. So a trace always gives the same answers. A gap in a thread's numbers, a time that runs backward, or an event outside its process's life makes the tool refuse the trace.
 
 ## What's proved
+The proofs begin at the events that were read from the trace, and end at each process's history and what `who` and `grew` find in it. They hold however the threads are scheduled.
 - In every state that the tool holds, the effective set is within the permitted set, and the ambient set is within both the permitted and the inheritable set. That includes the state after any exec.
 - A capset never adds to a process's permitted set, and nor does any other event but an exec. An exec adds only what's in the bounding or the inheritable set, and nothing under `no_new_privs`.
-- No step of a process has a capability in its bounding set that an earlier step lacked. The rule for a drop removes just what it names, whenever setpcap is effective.
-- A fork begins its child with all five sets and the security bits from one reading of the parent's latest state. That the reading comes at the right turn, and goes to the right child, is only tested.
+- Each step of a history has just the sets and security bits that its event's rule gives, from the step before. A refused event, a fork and an exit change nothing. That those rules are Linux's is only tested.
+- A drop from the bounding set removes just what it names if setpcap is effective, and is refused otherwise. What it removed never returns to the bounding set of that process, of a child that it forks later, or of that child's descendants.
+- Each fork begins a child with the pid that it names. The child has all five sets and the security bits of its parent, as they stood just before the fork.
+- Each event goes to the process that had its pid at that time, and is applied in the order that's given above, and never twice. That none is left unapplied is checked on every run, before any answer is printed.
+- A trace is refused if it has a gap or a repeat in a thread's numbers, a thread whose time runs backward, an event outside its process's life, or a start or fork of a pid that hasn't exited at an earlier time. That a good trace is accepted, and that processes which fork each other are refused, are only tested.
+- Each permitted capability is credited to exactly one start or exec. That it's the right one is only tested.
 - The stretches that `who` finds for a process cover just the steps at which it had the capability, and what `grew` finds at a step is just what that step added. Applying `--after`, and printing the rows, are only tested.
 
 ## What's only tested
-- Each event's exact result, and which exec gets the credit, are compared with a model of capabilities(7) on generated traces. They haven't been compared with a running kernel.
-- Simulated replays, in many orders of their threads, check the rules above at every moment, and that no fork is ever seen half done. They also check that the results match a sequential order of the trace.
-- Reading the format, refusing a bad trace, and the output of `show` and `check` are tested by examples. The built program is run on traces of 200,000 events.
+- Each event's exact result, and which exec gets the credit, are compared with a model of capabilities(7) on generated traces. Those use three capabilities, and times as little as a nanosecond apart. Nothing has been compared with a running kernel.
+- What `show`, `who`, `grew` and `check` print is compared with that model too, with `--at` and `--after` on either side of every event. The reason that `check` gives for a refusal is tested by examples.
+- A second model says which traces are possible. The tool has to refuse just the others, among generated traces with an event lost, repeated or altered, and among all traces of up to four starts, forks and exits over two pids and three times.
+- That a replay finishes is only tested. Simulated replays, in many orders of their threads, also check the subset rules at every moment, that no fork is ever seen half done, and that the results match a sequential order of the trace.
+- Reading the format is tested by examples and by the generated traces, and the command line by examples. The built program is run on traces of 200,000 events.
