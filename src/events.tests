@@ -47,6 +47,11 @@ test "a program's name can't control the terminal" {
   expect parse(line)[0].action is :change(:exec(exec)) and exec.program == "/a%20b%1B[2J%FF"
 }
 
+test "a time past the last one that fits is refused" {
+  expect problem_with("9223372036.854775807 1 1 exit") == "accepted"
+  expect problem_with("9223372036.854775808 1 1 exit").contains("isn't a time")
+}
+
 test "a last line that may have been cut short is refused" {
   expect parse("1 1 1 exit\n2 2 1 fork 12") fails BadTrace { line: 2, .. }
 }

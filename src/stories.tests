@@ -20,7 +20,7 @@ pub table Origin | nanoseconds: Int {
   end_of_second  | 1_799_999_999_999_999_998
   zero           | 0
   below_zero     | -2
-  far_ahead      | 9_223_372_000_000_000_000
+  far_ahead      | 9_223_371_900_000_000_000  // The longest story ends 40 s before the last time.
 }
 
 // `who` picks one of the running processes. With no pause, it has the time of the move before it.
