@@ -94,6 +94,21 @@ test "who lists those who could load kernel modules after a time" with scenarios
   })
 }
 
+test "a program can't hide from who by its name" with scenarios {
+  (blank, shown) = each(("\t", "%09"), ("\r", "%0D"), ("\u{c}", "%0C"))
+  input = trace([
+    "0 1 1 root",
+    "1 1 2 exec /bin/sh uid=1000",
+    "2 1 3 exec /x{blank}no_new_privs uid=1000 euid=0",
+  ])
+  with_tool(() => {
+    expect run_command("who sys_module - --after 2", input) == prints("""
+      PID  FROM  UNTIL  EFFECTIVE  PROGRAM            GRANTED BY
+      1    2     end    yes        /x{shown}no_new_privs  exec of /x{shown}no_new_privs as root in 1 at 2 (line 3)
+      """)
+  })
+}
+
 test "grew lists each step where a set grew, in order of time" with scenarios {
   with_tool(() => {
     expect run_command("grew host") == prints("""
