@@ -1,4 +1,5 @@
 import ./capabilities { all_caps }
+import ./samples { root }
 
 fn action_of(text: Str) -> Action { parse("1 1 1 {text}\n")[0].action }
 
@@ -45,6 +46,61 @@ test "a file with empty sets still has capabilities" {
 test "a program's name can't control the terminal" {
   line = concat(["1 1 1 exec /a%20b", [0x1b], "[2J", [0xff], " uid=0\n"])
   expect parse(line)[0].action is :change(:exec(exec)) and exec.program == "/a%20b%1B[2J%FF"
+}
+
+// Whoever is under review chooses a name, and may make parts of it look like parts of a line.
+const lookalikes: List<Text> = [
+  "/x",
+  "#",
+  "exec",
+  "uid=0",
+  "euid=7",
+  "no_new_privs",
+  "file_permitted=none",
+  "permitted=none",
+]
+
+type NamePiece = byte(u8) | lookalike(u8)
+
+fn NamePiece.bytes(self) -> List<u8> {
+  match self {
+    :byte(byte) => [byte]
+    :lookalike(at) => copy lookalikes[Int(at) % lookalikes.size].bytes
+  }
+}
+
+// Escapes no more than it takes to keep the name between its spaces, and to decode it again.
+fn recorded(name: [u8]) -> List<u8> {
+  name.replace("%", "%25").replace(" ", "%20").replace("\n", "%0A")
+}
+
+fn expect_only_a_name(name: [u8]) {
+  exec = parse(concat(["1 1 1 exec ", recorded(name), " uid=7 euid=0\n"]))
+  expect exec.size == 1
+  :change(:exec(Exec { program, .. })) = exec[0].action else panic("it's an exec")
+  expect exec[0].action == :change(:exec(Exec { program, uid: 7, euid: 0 }))
+  expect program.bytes.percent_decode() == copy name
+  expect program.bytes.all(byte => byte is '!'..='~')
+
+  start = parse(concat(["1 1 1 start ", recorded(name), " {root}\n"]))
+  :start(_, credentials) = action_of("start /x {root}") else panic("it's a start")
+  expect start.map(event => event.action) == [:start(program, credentials)]
+}
+
+test "a program's name is read whole, and changes nothing else" (pieces: List<NamePiece>) {
+  if not pieces.is_empty() { expect_only_a_name(pieces.flat_map(piece => piece.bytes())) }
+}
+
+test "any byte can begin, divide or end a program's name" {
+  for byte in 0..256 {
+    odd = [u8(byte)]
+    expect_only_a_name(odd)
+    for word in lookalikes {
+      expect_only_a_name(concat([odd, word]))
+      expect_only_a_name(concat(["/x", odd, word]))
+      expect_only_a_name(concat([word, odd]))
+    }
+  }
 }
 
 test "a time past the last one that fits is refused" {
