@@ -35,7 +35,9 @@ Each line is `TIME PID[/TID] SEQUENCE EVENT`, as in [examples/host.trace](exampl
 | `securebits BITS` | Replaces the security bits. |
 | `exit` | The whole process ends. Its pid may be used again at a later time. |
 
-A SET is `none`, `all`, a list such as `chown,CAP_KILL` or `all,-sys_module`, or a mask such as `0xa80425fb`. BITS is `none`, or a list of `noroot`, `no_setuid_fixup`, `keep_caps` and `no_cap_ambient_raise`, and of those names with `_locked`. Write a space in a PROGRAM as `%20`.
+A SET is `none`, `all`, a list such as `chown,CAP_KILL` or `all,-sys_module`, or a mask such as `0xa80425fb`. BITS is `none`, or a list of `noroot`, `no_setuid_fixup`, `keep_caps` and `no_cap_ambient_raise`, and of those names with `_locked`.
+
+Whoever is under review chooses the programs' names, so a recorder has to escape them, or a name could forge fields or whole lines. In a PROGRAM, write a space as `%20`, a tab as `%09`, a newline as `%0A` and `%` as `%25`, and never leave it empty.
 
 Lines may come in any order. A child waits for its fork, and a process's events go by time. At one time, its birth is first, its exit is last, and the rest go by thread id and then by sequence number. So a trace always gives the same answers. A gap in a thread's numbers, a time that runs backward, or an event outside its process's life makes the tool refuse the trace.
 

@@ -55,13 +55,32 @@ pub fn parse(input: [u8]) -> List<Event> fails BadTrace {
       else fail BadTrace { line, problem: "the line has no newline, so it may have been cut short" }
     rest = after
 
-    words = bytes.words().map(word => printable(word))
+    words = words_of(bytes)
     if words.is_empty() or words[0].starts_with("#") { continue }
     event = parse_event(line, words) catch e { fail BadTrace { line, problem: e.problem } }
     events.push(event)
   }
 
   events
+}
+
+// Spaces and tabs separate words, but a program that stands between spaces is taken whole.
+// Otherwise a name could bring fields of its own, such as a no_new_privs that hides what it got.
+fn words_of(line: [u8]) -> List<Text> {
+  var words = List<Text>()
+  for part in (line.strip_suffix("\r") else line).split(' ') {
+    if part.is_empty() { continue }
+    if words is [_, _, _, "start" | "exec"] {
+      words.push(printable(part))
+      continue
+    }
+
+    for word in part.split('\t') {
+      if not word.is_empty() { words.push(printable(word)) }
+    }
+  }
+
+  words
 }
 
 // Whoever is under review chose the programs' names, so they mustn't reach a terminal as they are.

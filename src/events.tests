@@ -15,6 +15,11 @@ test "a line gives its time, thread and sequence number" {
   ]
 }
 
+test "tabs can separate all of a line's words" {
+  expect parse("\t\r\n1\t1\t1\texec\t/x\u{c}setgid\t\tuid=7\teuid=0\t\r\n")
+    == parse("\n1 1 1 exec /x%0Csetgid uid=7 euid=0\n")
+}
+
 test "each kind of event is read" {
   kill = CapSet.of([:kill])
   bpf = CapSet.of([:bpf])
