@@ -215,7 +215,10 @@ pub fn Model.exec_grant(self, launch: Launch) -> (Caps, Bool)? {
 fn Model.after_exec(self, launch: Launch) -> Model? {
   (granted, is_effective) = try @exec_grant(launch)
   var next = copy self
-  if launch.file is not none or launch.effective_user() != launch.user or launch.is_setgid {
+
+  // execve(2) says that the set-group-ID bit is ignored under no_new_privs.
+  changes_group = launch.is_setgid and not launch.no_new_privs
+  if launch.file is not none or launch.effective_user() != launch.user or changes_group {
     next.ambient = Set()
   }
 
