@@ -17,7 +17,7 @@
 ## Other rules
 - Events follow Linux's rules. So a drop from the bounding set needs setpcap in the effective set, as does a change to any security bit but `keep_caps`.
 - A drop from the bounding set leaves the other sets alone. A capability that's still inheritable can become permitted again by an exec.
-- An exec clears the ambient set if the file has capabilities, even empty ones, or if it's `setgid`, or if its euid differs from its uid.
+- An exec clears the ambient set if the file has capabilities, even empty ones, or if it's `setgid` without `no_new_privs`, or if its euid differs from its uid.
 - A capability is credited to the latest exec that granted it, as root or by its file, even if the process already had it. One that a fork or the ambient set carried keeps its earlier credit, which may be a `start`.
 - `show --at T` gives the state after every event at T. `who --after T` also lists a process that lost the capability exactly at T, or held it for no measurable time.
 - `who` begins a new row at each exec, and when the capability becomes or stops being permitted or effective. A process with no `exit` holds it to the end.

@@ -29,7 +29,7 @@ Each line is `TIME PID[/TID] SEQUENCE EVENT`, as in [examples/host.trace](exampl
 |-|-|
 | `start PROGRAM permitted=SET effective=SET inheritable=SET bounding=SET ambient=SET securebits=BITS` | A process that was running before the recording began. |
 | `fork PID` | A new process. A new thread needs no event. |
-| `exec PROGRAM uid=N` | It may also have `euid=N`, `setgid` and `no_new_privs`, and the file's capabilities: `file_permitted=SET`, `file_inheritable=SET` and `file_effective`. The euid is the one after any setuid bit, and is the uid if it's left out. |
+| `exec PROGRAM uid=N` | It may also have `euid=N`, `setgid` and `no_new_privs`, and the file's capabilities: `file_permitted=SET`, `file_inheritable=SET` and `file_effective`. The euid is the one after any setuid bit, and is the uid if it's left out. `setgid` means that the file's setgid bit names another group. Linux ignores both bits under `no_new_privs`, so there the euid is the one from before. |
 | `capset permitted=SET effective=SET inheritable=SET` | Replaces those three sets. |
 | `drop bounding SET`, `drop ambient SET`, `raise ambient SET` | Removes or adds those capabilities. |
 | `securebits BITS` | Replaces the security bits. |
@@ -44,7 +44,8 @@ Lines may come in any order. A child waits for its fork, and a process's events 
 ## What's proved
 The proofs begin at the events that were read from the trace, and end at each process's history and what `who` and `grew` find in it. They hold however the threads are scheduled.
 - In every state that the tool holds, the effective set is within the permitted set, and the ambient set is within both the permitted and the inheritable set. That includes the state after any exec.
-- A capset never adds to a process's permitted set, and nor does any other event but an exec. An exec adds only what's in the bounding or the inheritable set, and nothing under `no_new_privs`.
+- A capset never adds to a process's permitted set, and nor does any other event but an exec. An exec adds only what's in the bounding or the inheritable set, and nothing if it's marked `no_new_privs`.
+- An exec keeps every ambient capability, and makes it effective, unless its file has capabilities, its euid differs from its uid, or it's `setgid` without `no_new_privs`.
 - Each step of a history has just the sets and security bits that its event's rule gives, from the step before. A refused event, a fork and an exit change nothing. That those rules are Linux's is only tested.
 - A drop from the bounding set removes just what it names if setpcap is effective, and is refused otherwise. What it removed never returns to the bounding set of that process, of a child that it forks later, or of that child's descendants.
 - Each fork begins a child with the pid that it names. The child has all five sets and the security bits of its parent, as they stood just before the fork.

@@ -47,7 +47,7 @@ pub data FileCaps { permitted: CapSet, inheritable: CapSet, is_effective: Bool }
 pub data Exec {
   program: Text,
   uid: u32,
-  euid: u32,  // after the file's setuid bit has been applied
+  euid: u32,  // after the file's setuid bit, unless no_new_privs made the kernel ignore it
   is_setgid: Bool = false,
   no_new_privs: Bool = false,
   file: FileCaps? = none,  // Empty sets differ from none, since they clear the ambient set.
@@ -160,7 +160,9 @@ fn Credentials.after_exec(self, exec: Exec) -> Credentials {
     if not file.permitted.is_within(@granted_by_file(file)) { fail Refusal.file_caps_withheld }
   }
 
-  is_privileged = exec.file is not none or exec.euid != exec.uid or exec.is_setgid
+  // Under no_new_privs the kernel ignores a setgid bit, though file capabilities still count.
+  changes_group = exec.is_setgid and not exec.no_new_privs
+  is_privileged = exec.file is not none or exec.euid != exec.uid or changes_group
   ambient = if is_privileged { no_caps } else { @ambient }
   permitted = @granted_by(exec).union(ambient)
   is_effective = (exec.file?.is_effective else false) or (@runs_as_root(exec) and exec.euid == 0)
