@@ -17,19 +17,19 @@ Build it with `stet build`, which writes tmp/main. Who could load kernel modules
 | `grew TRACE` | Every step where a set grew. |
 | `check TRACE` | Events that Linux would have refused, which the replay ignores, and each time at which a change ties with another thread's event in its process. The other commands warn if there are any. |
 
-A TRACE of `-` is standard input. The exit code is 1 if `check` found something, 2 for a wrong command line or a trace that can't be replayed, and 3 if output was lost. A million events take 3 to 8 seconds and 0.6 to 1.3 GB.
+A TRACE of `-` is standard input. The exit code is 1 if `check` found something, 2 for a wrong command line or a trace that can't be replayed, and 3 if output was lost. A million events take up to 8 seconds and 2 GB.
 
 ## The trace
 Each line is `TIME PID[/TID] SEQUENCE EVENT`, as in [examples/host.trace](examples/host.trace), and ends with a newline. Blank lines, and those that begin with `#`, are skipped.
 - TIME is when the event took effect, in seconds with up to 9 places.
 - TID is the thread, and is the same as PID if it's left out. A process's threads share its sets.
-- SEQUENCE counts each thread's events from 1.
+- SEQUENCE counts each thread's events from 1. If a process uses a thread id again, its count goes on.
 
 | Event | Meaning |
 |-|-|
 | `start PROGRAM permitted=SET effective=SET inheritable=SET bounding=SET ambient=SET securebits=BITS` | A process that was running before the recording began. |
 | `fork PID` | A new process. A new thread needs no event. |
-| `exec PROGRAM uid=N` | It may also have `euid=N`, `setgid` and `no_new_privs`, and the file's capabilities: `file_permitted=SET`, `file_inheritable=SET` and `file_effective`. The euid is the one after any setuid bit, and is the uid if it's left out. `setgid` means that the file's setgid bit names another group. Linux ignores both bits under `no_new_privs`, so there the euid is the one from before. |
+| `exec PROGRAM uid=N` | It may also have `euid=N`, `setgid` and `no_new_privs`, and the file's capabilities: `file_permitted=SET`, `file_inheritable=SET` and `file_effective`. The euid is the one after any setuid bit, and is the uid if it's left out. `setgid` means that the file's setgid bit names another group. Linux ignores both bits under `no_new_privs`, so there the euid is the one from before. Mark every exec that runs under `no_new_privs`, and not just the first. |
 | `capset permitted=SET effective=SET inheritable=SET` | Replaces those three sets. |
 | `drop bounding SET`, `drop ambient SET`, `raise ambient SET` | Removes or adds those capabilities. |
 | `securebits BITS` | Replaces the security bits. |
@@ -39,7 +39,7 @@ A SET is `none`, `all`, a list such as `chown,CAP_KILL` or `all,-sys_module`, or
 
 Whoever is under review chooses the programs' names, so a recorder has to escape them, or a name could forge fields or whole lines. In a PROGRAM, write a space as `%20`, a tab as `%09`, a newline as `%0A` and `%` as `%25`, and never leave it empty.
 
-Lines may come in any order. A child waits for its fork, and a process's events go by time. At one time, its birth is first, its exit is last, and the rest go by thread id and then by sequence number. So a trace always gives the same answers. A gap in a thread's numbers, a time that runs backward, or an event outside its process's life makes the tool refuse the trace.
+Lines may come in any order. A child waits for its fork, and a process's events go by time. At one time, its birth is first, its exit is last, and the rest go by thread id and then by sequence number. So a trace always gives the same answers. A gap in a thread's numbers, a time that runs backward, or an event outside its process's life makes the tool refuse the trace. Events that are lost from the end of a thread leave no gap, so the tool can't tell that a trace was cut between two lines.
 
 ## What's proved
 The proofs begin at the events that were read from the trace, and end at each process's history and what `who` and `grew` find in it. They hold however the threads are scheduled.
@@ -52,11 +52,11 @@ The proofs begin at the events that were read from the trace, and end at each pr
 - Each event goes to the process that had its pid at that time, and is applied in the order that's given above, and never twice. That none is left unapplied is checked on every run, before any answer is printed.
 - A trace is refused if it has a gap or a repeat in a thread's numbers, a thread whose time runs backward, an event outside its process's life, or a start or fork of a pid that hasn't exited at an earlier time. That a good trace is accepted, and that processes which fork each other are refused, are only tested.
 - Each permitted capability is credited to exactly one start or exec. That it's the right one is only tested.
-- The stretches that `who` finds for a process cover just the steps at which it had the capability, and what `grew` finds at a step is just what that step added. Applying `--after`, and printing the rows, are only tested.
+- The stretches that `who` finds for a process cover just the steps at which it had the capability, and what `grew` finds at a step is just what that step added. Where one stretch ends and the next begins, applying `--after`, and printing the rows are only tested.
 
 ## What's only tested
-- Each event's exact result, and which exec gets the credit, are compared with a model of capabilities(7) on generated traces. Those use three capabilities, and times as little as a nanosecond apart. Nothing has been compared with a running kernel.
+- Each event's exact result, and which exec gets the credit, are compared with a model of capabilities(7) on generated traces. Those use three capabilities, and times as little as a nanosecond apart. No test uses a running kernel. The rules were compared with one by hand, but only for a single thread with uid 0.
 - What `show`, `who`, `grew` and `check` print is compared with that model too, with `--at` and `--after` on either side of every event. The reason that `check` gives for a refusal is tested by examples.
 - A second model says which traces are possible. The tool has to refuse just the others, among generated traces with an event lost, repeated or altered, and among all traces of up to four starts, forks and exits over two pids and three times.
 - That a replay finishes is only tested. Simulated replays, in many orders of their threads, also check the subset rules at every moment, that no fork is ever seen half done, and that the results match a sequential order of the trace.
-- Reading the format is tested by examples and by the generated traces, and the command line by examples. The built program is run on traces of 200,000 events.
+- Reading the format is tested by examples, by the generated traces, and by programs' names with any byte in them. The command line is tested by examples. The built program is run on traces of 200,000 events.
