@@ -1,13 +1,7 @@
 # Notes
 
 ## Open questions
-- **Do the threads of a process share its sets?** SPEC.md speaks of "each process's" sets, and of a change that's concurrent with a fork, so here they do. Linux keeps them for each thread. So if one thread gives up `sys_module` and another then forks, `who` leaves out both the process and the child, with no warning, though on Linux both have it. To replay that, a recorder can give each thread a process id of its own.
-- **Are four kinds of event enough?** With only fork, exec, capset and drop, no process has a first state or ever ends, no ambient set grows and no security bit is set. So the format also has `start`, `exit`, `raise` and `securebits`. It has no setuid event, so a recorder has to write a setuid's effect on the sets as a capset and a drop from the ambient set, or the tool reports capabilities that were lost. It has no user namespaces either, so a container's root counts as the host's.
-- **Should a trace have to mark its end?** One that's cut at the end of a line, or is empty because a pipe's writer failed, passes `check`, and `who` leaves out those whose events were lost. A last line that counts the events would show that, but every recorder would have to write it.
-- **May a new thread count from 1 under an id that its process has used before?** Here that's a repeat, so the trace is refused, and a recorder has to keep counting. Linux does reuse thread ids. Allowing it would let a repeated first event through, unless the format had an event for a thread's end.
-- **Should `no_new_privs` last?** On Linux it stays with a thread and its children. Here it's about one exec, so a recorder has to mark each, or `who` lists a later setuid program that got nothing. If it lasted while threads share their state, one thread could hide another's exec.
-- **Should a SET that begins with a removal be refused?** A list is read from left to right, from the empty set. So `bounding=-sys_module` is empty, and `drop bounding -sys_module` drops nothing, with no warning.
-- **What does "could load kernel modules" mean?** Here it's having `sys_module` in the permitted set, since a process can make that effective whenever it likes.
+None.
 
 ## Rules that must always hold
 1. A forked child starts with exactly its parent's five sets and security bits as they stood at one moment, never a mix of before and after a change.
@@ -19,6 +13,12 @@
 7. A trace with a gap in a thread's numbers, or an impossible order, is refused and never half replayed. Events that are lost from the end of a thread leave no gap, so they can't be noticed.
 
 ## Other rules
+- A process's threads share its sets and security bits, so a change by one thread is a change for all.
+- A trace needn't mark its end.
+- Besides SPEC.md's four kinds of event, a trace has `start`, `exit`, `raise` and `securebits`. It has no setuid event and no user namespaces.
+- A thread id that's used again in one process goes on counting. If it counts from 1 again, that's a repeat, and the trace is refused.
+- `no_new_privs` is about the one exec that it marks, and not about later ones or a child's.
+- "Could load kernel modules" means having `sys_module` in the permitted set, since a process can make that effective whenever it likes.
 - Events follow Linux's rules. So a drop from the bounding set needs setpcap in the effective set, as does a change to any security bit but `keep_caps`.
 - A drop from the bounding set leaves the other sets alone. A capability that's still inheritable can become permitted again by an exec.
 - An exec clears the ambient set if the file has capabilities, even empty ones, or if it's `setgid` without `no_new_privs`, or if its euid differs from its uid.

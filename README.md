@@ -41,6 +41,11 @@ Whoever is under review chooses the programs' names, so a recorder has to escape
 
 Lines may come in any order. A child waits for its fork, and a process's events go by time. At one time, its birth is first, its exit is last, and the rest go by thread id and then by sequence number. So a trace always gives the same answers. A gap in a thread's numbers, a time that runs backward, or an event outside its process's life makes the tool refuse the trace. Events that are lost from the end of a thread leave no gap, so the tool can't tell that a trace was cut between two lines.
 
+## Where it differs from Linux
+- **Threads.** Here a process's threads share its sets, but Linux keeps them for each thread. So a change that only one thread makes can hide a holder, with no warning. If one thread gives up `sys_module` and another then forks, `who` leaves out both the process and its child from then on, though on Linux both have it. To avoid that, a recorder can give each thread a PID of its own, such as its thread id. It then writes a `start` for each thread that was already running, a `fork` by the thread that creates a new one, and an `exit` for each that ends.
+- **Setuid.** There's no event for `setuid` and the calls like it, which can change a process's sets. A recorder has to write their effect as a `capset` and a `drop ambient`. Otherwise the tool reports capabilities that were lost, and can be wrong about which are effective.
+- **User namespaces.** The tool knows of none, so a container's root counts as the host's, and `who` lists a process whose capability only counts inside its own namespace.
+
 ## What's proved
 The proofs begin at the events that were read from the trace, and end at each process's history and what `who` and `grew` find in it. They hold however the threads are scheduled.
 - In every state that the tool holds, the effective set is within the permitted set, and the ambient set is within both the permitted and the inheritable set. That includes the state after any exec.
