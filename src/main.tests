@@ -1,5 +1,5 @@
 // These tests run the real main on a simulated machine.
-import server/scenarios { CommandResult, run_command, start_command }
+import server/scenarios { CommandResult, run_command, start_command, write_file }
 import ./samples { trace }
 
 const host_trace: [u8] = embed "../examples/host.trace"
@@ -66,6 +66,23 @@ test "a trace that can't be replayed gives no answer" with scenarios {
       == refuses("line 2: thread 1/1 should be at event 2, not 3")
     expect run_command("show host --at noon").exit_code == 2
     expect run_command("--help").stdout.contains("usage")
+  })
+}
+
+test "an empty trace doesn't pass for an all-clear" with scenarios {
+  comments = "# TIME PID[/TID] SEQUENCE EVENT\n\n# the recorder stopped here\n"
+  with_tool(() => {
+    expect run_command("check -", input: "") == refuses("the trace has no events")
+    write_file("host.trace", comments)
+    expect run_command("who sys_module host.trace") == refuses("the trace has no events")
+  })
+}
+
+test "one event is enough, and an answer may have no rows" with scenarios {
+  sets = "permitted=none effective=none inheritable=none bounding=all ambient=none"
+  input = "0 7 1 start /bin/sh {sets} securebits=none\n"
+  with_tool(() => {
+    expect run_command("who sys_module -", input) == CommandResult {}
   })
 }
 
