@@ -10,6 +10,10 @@ import ./plan { Plan }
 import ./replay { replay }
 import ./reports
 
+// An answer with no rows reads as an all-clear, so every answer has to rest on some events.
+claim before io.with_stdout(_) { last events.parse returned parsed and parsed.size > 0 }
+claim never uses Stdout except [io.with_stdout, cli.read, cli.report]
+
 // Replays a trace of fork, exec, capset and drop events. A TRACE of - is standard input.
 type Command =
   | show(trace: cli.FileOrDash, Show)  // print each running process's sets, and what granted them

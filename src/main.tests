@@ -86,6 +86,36 @@ test "one event is enough, and an answer may have no rows" with scenarios {
   })
 }
 
+const commands: List<Text> = ["show -", "who sys_module -", "grew -", "check -"]
+
+table Skipped      | line: Str {
+  empty            | ""
+  blanks           | " \t"
+  carriage_return  | "\r"
+  comment          | "# recorded today"
+  indented_comment | "\t #"
+  event_in_comment | "#0 1 1 exit"
+}
+
+test "every command answers just if there's an event among the skipped lines" (
+  skipped: List<Skipped>,
+  at: u8,
+) with scenarios {
+  lines = skipped.map(each => "{each.line}\n")
+  var with_event = copy lines
+  with_event.insert(Int(at) % (lines.size + 1), trace(["0 1 1 root"]))
+  with_tool(() => {
+    for command in commands {
+      for input in [lines.join(""), copy lines.join("").trim_suffix("\n")] {
+        expect run_command(command, input) == refuses("the trace has no events")
+      }
+
+      expect run_command(command, with_event.join(""))
+        is CommandResult { exit_code: 0, stderr: "", .. }
+    }
+  })
+}
+
 test "a reader that goes away ends the tool with 141" with scenarios {
   with_tool(() => {
     process = start_command("show host")

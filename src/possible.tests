@@ -6,6 +6,7 @@ import ./stories { Record }
 type Running = Map<Int, List<Record>>
 
 pub fn is_possible(records: [Record]) -> Bool {
+  if records.is_empty() { return false }
   var running = Running(), lives = List<List<Record>>()
   for tied in records.sorted_by(each => each.time).chunks_by(each => each.time) {
     if not take_all(edit running, copy tied) { return false }
