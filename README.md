@@ -20,7 +20,7 @@ Build it with `stet build`, which writes tmp/main. Who could load kernel modules
 A TRACE of `-` is standard input. The exit code is 1 if `check` found something, 2 for a wrong command line or a trace that can't be replayed, and 3 if output was lost. A million events take up to 8 seconds and 2 GB.
 
 ## The trace
-Each line is `TIME PID[/TID] SEQUENCE EVENT`, as in [examples/host.trace](examples/host.trace), and ends with a newline. Blank lines, and those that begin with `#`, are skipped.
+Each line is `TIME PID[/TID] SEQUENCE EVENT`, as in [examples/host.trace](examples/host.trace), and ends with a newline. Blank lines, and those that begin with `#`, are skipped. A trace with no events is refused, since that's what a failed recorder leaves.
 - TIME is when the event took effect, in seconds with up to 9 places.
 - TID is the thread, and is the same as PID if it's left out. A process's threads share its sets.
 - SEQUENCE counts each thread's events from 1. If a process uses a thread id again, its count goes on.
@@ -56,6 +56,7 @@ The proofs begin at the events that were read from the trace, and end at each pr
 - Each fork begins a child with the pid that it names. The child has all five sets and the security bits of its parent, as they stood just before the fork.
 - Each event goes to the process that had its pid at that time, and is applied in the order that's given above, and never twice. That none is left unapplied is checked on every run, before any answer is printed.
 - A trace is refused if it has a gap or a repeat in a thread's numbers, a thread whose time runs backward, an event outside its process's life, or a start or fork of a pid that hasn't exited at an earlier time. That a good trace is accepted, and that processes which fork each other are refused, are only tested.
+- No command prints an answer unless at least one event was read from the trace.
 - Each permitted capability is credited to exactly one start or exec. That it's the right one is only tested.
 - The stretches that `who` finds for a process cover just the steps at which it had the capability, and what `grew` finds at a step is just what that step added. Where one stretch ends and the next begins, applying `--after`, and printing the rows are only tested.
 

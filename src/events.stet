@@ -32,6 +32,9 @@ pub fn Action.word(self) -> Str {
 
 pub data BadTrace { line: Int, problem: Text }
 
+// A recorder that failed leaves such a trace, and an answer from it would read as an all-clear.
+pub data NoEvents {}
+
 type BadLine { problem: Text }
 
 // So a line's number names one event.
@@ -41,26 +44,29 @@ pub spec fn lines_rise(events: [Event]) -> Bool {
   }
 }
 
-pub fn parse(input: [u8]) -> List<Event> fails BadTrace {
-  claim if succeeds { lines_rise(result) }
+pub fn parse(input: [u8]) -> List<Event> fails BadTrace | NoEvents {
+  claim if succeeds { result.size > 0 and lines_rise(result) }
 
   var events = List<Event>(), line = 0, rest = input
   while not rest.is_empty() {
     invariant lines_rise(events) and every event in events { event.line <= line }
 
     line += 1
+    (bytes, after) = rest.cut('\n')
+    words = words_of(bytes)
+    is_skipped = words.is_empty() or words[0].starts_with("#")
+    if after is none and is_skipped and events.is_empty() { break }
 
     // Half of a line can look like a whole one, as "fork 12" does when it's cut from "fork 123".
-    (bytes, some(after)) = rest.cut('\n')
-      else fail BadTrace { line, problem: "the line has no newline, so it may have been cut short" }
     rest = after
+      else fail BadTrace { line, problem: "the line has no newline, so it may have been cut short" }
 
-    words = words_of(bytes)
-    if words.is_empty() or words[0].starts_with("#") { continue }
+    if is_skipped { continue }
     event = parse_event(line, words) catch e { fail BadTrace { line, problem: e.problem } }
     events.push(event)
   }
 
+  if events.is_empty() { fail NoEvents {} }
   events
 }
 

@@ -4,7 +4,7 @@ import ./samples { root }
 fn action_of(text: Str) -> Action { parse("1 1 1 {text}\n")[0].action }
 
 fn problem_with(line: Str) -> Text {
-  _ = parse("{line}\n") catch e { return e.problem }
+  _ = parse("{line}\n") catch BadTrace(e) { return e.problem }
   "accepted"
 }
 
@@ -115,6 +115,8 @@ test "a time past the last one that fits is refused" {
 
 test "a last line that may have been cut short is refused" {
   expect parse("1 1 1 exit\n2 2 1 fork 12") fails BadTrace { line: 2, .. }
+  expect parse("1 1 1 exit\n# cut") fails BadTrace { line: 2, .. }
+  expect parse("# heading\n1 1 1 fork 12") fails BadTrace { line: 2, .. }
 }
 
 test problem_with {

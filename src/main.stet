@@ -4,7 +4,7 @@ import io
 import system
 import ./capabilities { read_capability }
 import ./credentials { SetName }
-import ./events { BadTrace, Time }
+import ./events { BadTrace, NoEvents, Time }
 import ./host { Process }
 import ./plan { Plan }
 import ./replay { replay }
@@ -73,6 +73,7 @@ fn main() -> u8 {
     return match e {
       cli.Error(mistake) => cli.report(mistake)
       BadTrace(bad) => complain(2, "line {bad.line}: {bad.problem}")
+      NoEvents(_) => complain(2, "the trace has no events")
       io.Error(reason) => complain(2, "{reason}")
       NoAnswer(_) => complain(3, "the replay was interrupted")
     }

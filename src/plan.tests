@@ -7,7 +7,7 @@ import ./stories { Deed, Record, Story, text_of }
 
 // Gives each process's lines in the order of their turns, or what's wrong with the trace.
 fn planned(lines: Str) -> Text {
-  plan = plan_of(lines.split_text("; ").list()) catch e { return "{e.line}: {e.problem}" }
+  plan = plan_of(lines.split_text("; ").list()) catch BadTrace(e) { return "{e.line}: {e.problem}" }
   plan.scripts.map(script => "{script.pid}: {script.events.map(event => event.line)}").join(", ")
 }
 

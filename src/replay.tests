@@ -33,7 +33,7 @@ test "a child has the drops that other threads made before its fork, and no late
   })
 }
 
-test "an empty trace has no processes" { expect final_bounding([]) == [] }
+test "an empty trace isn't replayed" { expect final_bounding([]) fails events.NoEvents {} }
 
 fn plan_for(records: [Record]) -> Plan { Plan.of(events.parse(text_of(records))) }
 

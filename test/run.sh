@@ -29,6 +29,9 @@ expect_text out 'bounding     all,-sys_module'
 expect_exit 2 "$PROGRAM" show missing
 expect_text err 'no such file or folder'
 
+expect_exit 2 sh -c 'true | "$PROGRAM" check -'
+expect_text err 'no events'
+
 expect_exit 0 "$PROGRAM" --help
 expect_text out usage
 
