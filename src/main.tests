@@ -116,6 +116,45 @@ test "every command answers just if there's an event among the skipped lines" (
   })
 }
 
+test "a set that begins with a removal doesn't pass for the empty set" with scenarios {
+  sets = "permitted=-sys_boot effective=none inheritable=none bounding=-sys_boot ambient=none"
+  all_but_one = trace(["0 1 1 start /sbin/init {sets} securebits=none", "1 1 2 exec /bin/sh uid=0"])
+  drop = trace(["0 1 1 root", "1 1 2 drop bounding -sys_module"])
+  exec = trace([
+    "0 1 1 root",
+    "1 1 2 capset permitted=none effective=none inheritable=none",
+    "2 1 3 exec /bin/tool uid=1000 file_permitted=-kill,all",
+  ])
+  with_tool(() => {
+    expect run_command("who sys_module -", all_but_one)
+      == refuses(`line 1: "-sys_boot" isn't a set of capabilities`)
+    expect run_command("check -", drop)
+      == refuses(`line 2: "-sys_module" isn't a set of capabilities`)
+    expect run_command("grew -", exec) == refuses(`line 3: "-kill,all" isn't a set of capabilities`)
+  })
+}
+
+test "a removal after a set's first item takes from what's before it" with scenarios {
+  input = trace([
+    "0 1 1 root",
+    "1 1 2 drop bounding 0x3,-chown",
+    "2 1 3 drop bounding none,-kill",
+    "3 1 4 capset permitted=all,-sys_module effective=kill inheritable=none",
+  ])
+  with_tool(() => {
+    expect run_command("show -", input) == prints("""
+      process 1 /init, first seen at 0 (line 1)
+        permitted    all,-sys_module
+        effective    kill
+        inheritable  none
+        bounding     all,-dac_override
+        ambient      none
+        securebits   none
+        granted      all,-sys_module by start of /init in 1 at 0 (line 1)
+      """)
+  })
+}
+
 test "a reader that goes away ends the tool with 141" with scenarios {
   with_tool(() => {
     process = start_command("show host")
