@@ -48,6 +48,64 @@ test "a file with empty sets still has capabilities" {
     and exec.file == FileCaps { permitted: no_caps, inheritable: no_caps, is_effective: false }
 }
 
+const places_for_a_set: List<Text> = [
+  "start /x permitted=SET effective=none inheritable=all bounding=all ambient=none securebits=none",
+  "start /x permitted=all effective=SET inheritable=all bounding=all ambient=none securebits=none",
+  "start /x permitted=all effective=all inheritable=SET bounding=all ambient=none securebits=none",
+  "start /x permitted=all effective=all inheritable=all bounding=SET ambient=none securebits=none",
+  "start /x permitted=all effective=all inheritable=all bounding=all ambient=SET securebits=none",
+  "exec /x uid=7 file_permitted=SET",
+  "exec /x uid=7 file_inheritable=SET",
+  "capset permitted=SET effective=none inheritable=none",
+  "capset permitted=all effective=SET inheritable=none",
+  "capset permitted=all effective=all inheritable=SET",
+  "drop bounding SET",
+  "drop ambient SET",
+  "raise ambient SET",
+]
+
+table Term    | word: Str        | mask: u64 {
+  nothing     | "none"           | 0
+  everything  | "all"            | 0x1ff_ffff_ffff
+  plain_name  | "chown"          | 0x1
+  kernel_name | "CAP_SYS_MODULE" | 0x1_0000
+  empty_mask  | "0x0"            | 0
+  wide_mask   | "0x10003"        | 0x1_0003
+}
+
+data Item { is_removal: Bool, term: Term }
+
+// The last item that names a capability decides whether the set has it.
+fn mask_of(items: [Item]) -> u64 {
+  var mask: u64 = 0
+  for position in 0..41 {
+    bit = u64(1) << position
+    decider = items.last_where(item => (item.term.mask & bit) != 0) else continue
+    if not decider.is_removal { mask |= bit }
+  }
+
+  mask
+}
+
+test "a set is read just if it says what it starts from, wherever it stands" (
+  first: Item,
+  rest: List<Item>,
+) {
+  items = [first] + rest
+  set = items.map(item => "{if item.is_removal { "-" } else { "" }}{item.term.word}").join(",")
+  for place in places_for_a_set {
+    line = place.replace("SET", set)
+    if first.is_removal {
+      expect parse("1 1 1 exit\n2 2 1 {line}\n") fails BadTrace {
+        line: 2,
+        problem: "\"{set}\" isn't a set of capabilities",
+      }
+    } else {
+      expect action_of(line) == action_of(place.replace("SET", "0x{mask_of(items).hex(1)}"))
+    }
+  }
+}
+
 test "a program's name can't control the terminal" {
   line = concat(["1 1 1 exec /a%20b", [0x1b], "[2J", [0xff], " uid=0\n"])
   expect parse(line)[0].action is :change(:exec(exec)) and exec.program == "/a%20b%1B[2J%FF"
