@@ -35,7 +35,7 @@ Each line is `TIME PID[/TID] SEQUENCE EVENT`, as in [examples/host.trace](exampl
 | `securebits BITS` | Replaces the security bits. |
 | `exit` | The whole process ends. Its pid may be used again at a later time. |
 
-A SET is `none`, `all`, a list such as `chown,CAP_KILL` or `all,-sys_module`, or a mask such as `0xa80425fb`. BITS is `none`, or a list of `noroot`, `no_setuid_fixup`, `keep_caps` and `no_cap_ambient_raise`, and of those names with `_locked`.
+A SET is `none`, `all`, a list such as `chown,CAP_KILL` or `all,-sys_module`, or a mask such as `0xa80425fb`. A list is read from left to right. If it begins with a removal, as `-sys_module` does, the trace is refused. BITS is `none`, or a list of `noroot`, `no_setuid_fixup`, `keep_caps` and `no_cap_ambient_raise`, and of those names with `_locked`.
 
 Whoever is under review chooses the programs' names, so a recorder has to escape them, or a name could forge fields or whole lines. In a PROGRAM, write a space as `%20`, a tab as `%09`, a newline as `%0A` and `%` as `%25`, and never leave it empty.
 
@@ -65,4 +65,4 @@ The proofs begin at the events that were read from the trace, and end at each pr
 - What `show`, `who`, `grew` and `check` print is compared with that model too, with `--at` and `--after` on either side of every event. The reason that `check` gives for a refusal is tested by examples.
 - A second model says which traces are possible. The tool has to refuse just the others, among generated traces with an event lost, repeated or altered, and among all traces of up to four starts, forks and exits over two pids and three times.
 - That a replay finishes is only tested. Simulated replays, in many orders of their threads, also check the subset rules at every moment, that no fork is ever seen half done, and that the results match a sequential order of the trace.
-- Reading the format is tested by examples, by the generated traces, and by programs' names with any byte in them. The command line is tested by examples. The built program is run on traces of 200,000 events.
+- Reading the format is tested by examples, by the generated traces, by generated SETs in each place where one may stand, and by programs' names with any byte in them. The command line is tested by examples. The built program is run on traces of 200,000 events.

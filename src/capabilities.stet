@@ -96,6 +96,9 @@ pub proof fn within_is_transitive(a: CapSet, b: CapSet, c: CapSet) {
 // Reads a list such as "chown,kill" or "all,-sys_module" from left to right. An item may also be a
 // hexadecimal mask, as /proc prints it, after "0x".
 pub fn CapSet.read(text: Str) -> CapSet? {
+  // Its writer may have meant to remove from all, or from the set as it was.
+  if text.starts_with("-") { return none }
+
   var set = no_caps
   for item in text.split(',') {
     set = if item.strip_prefix("-") is some(removed) {
