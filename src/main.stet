@@ -2,6 +2,7 @@
 import cli
 import io
 import system
+import unix { Stderr }
 import ./capabilities { read_capability }
 import ./credentials { SetName }
 import ./events { BadTrace, NoEvents, Time }
@@ -68,6 +69,15 @@ fn answer(command: Command) -> Text {
 }
 
 fn main() -> u8 {
+  // An answer about a trace with doubts never passes for certain.
+  claim if result == 0 {
+    after replay returned processes {
+      any reports.doubts(checked) returned doubts {
+        identical(checked, processes) and doubts.is_empty()
+      } or Stderr.write returned :done
+    }
+  }
+
   command = cli.read<Command>("capreplay") catch e { return cli.report(e) }
   output = answer(command) catch e {
     return match e {

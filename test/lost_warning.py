@@ -1,0 +1,50 @@
+#!/usr/bin/env python3
+"""Runs each command of the built program, $PROGRAM, with a standard error that can't be written."""
+import os
+import subprocess
+
+CERTAIN = ("0 1 1 start /init permitted=kill effective=none inheritable=none bounding=all"
+           " ambient=none securebits=none\n"
+           "1 1 2 exec /bin/sh uid=0\n")
+REFUSED = CERTAIN + "2 1 3 raise ambient kill\n"
+TIED = CERTAIN + "2 1/2 1 drop bounding kill\n2 1/3 1 fork 5\n"
+QUESTIONS = ["who sys_module -", "who sys_module - --set ambient", "show -", "grew -"]
+
+
+def full_disk():
+    return open("/dev/full", "w")
+
+
+def pipe_with_no_reader():
+    reader, writer = os.pipe()
+    os.close(reader)
+    return open(writer, "w")
+
+
+def read_only():
+    return open(os.devnull)
+
+
+def run(command, trace, stderr):
+    done = subprocess.run([os.environ["PROGRAM"], *command.split()], input=trace, text=True,
+                          stdout=subprocess.PIPE, stderr=stderr, timeout=60)
+    return done.returncode, done.stdout
+
+
+def expect_exits(command, trace, if_written, if_lost):
+    """Standard output has to be the same, whatever becomes of standard error."""
+    code, answer = run(command, trace, subprocess.PIPE)
+    assert code == if_written, (command, trace, code)
+    for broken in [full_disk, pipe_with_no_reader, read_only]:
+        with broken() as stderr:
+            outcome = run(command, trace, stderr)
+        assert outcome == (if_lost, answer), (command, trace, broken.__name__, outcome)
+
+
+for command in QUESTIONS + ["check -"]:
+    expect_exits(command, CERTAIN, if_written=0, if_lost=0)
+
+for trace in [REFUSED, TIED]:
+    expect_exits("check -", trace, if_written=1, if_lost=1)
+    for command in QUESTIONS:
+        expect_exits(command, trace, if_written=0, if_lost=3)
