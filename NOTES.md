@@ -12,6 +12,7 @@ None.
 6. Nobody who held a capability is left out of an answer, and no step where a set grew is.
 7. A trace with a gap in a thread's numbers, or an impossible order, is refused and never half replayed. Events that are lost from the end of a thread leave no gap, so they can't be noticed.
 8. No command answers from a trace that has no events, or that has a SET beginning with a removal.
+9. An answer about a trace with doubts never exits with 0 unless its warning was written.
 
 ## Other rules
 - A process's threads share its sets and security bits, so a change by one thread is a change for all.

@@ -17,7 +17,7 @@ Build it with `stet build`, which writes tmp/main. Who could load kernel modules
 | `grew TRACE` | Every step where a set grew. |
 | `check TRACE` | Events that Linux would have refused, which the replay ignores, and each time at which a change ties with another thread's event in its process. The other commands warn if there are any. |
 
-A TRACE of `-` is standard input. The exit code is 1 if `check` found something, 2 for a wrong command line or a trace that can't be replayed, and 3 if output was lost. A million events take up to 8 seconds and 2 GB.
+A TRACE of `-` is standard input. The exit code is 1 if `check` found something, 2 for a wrong command line or a trace that can't be replayed, and 3 if output was lost. That includes a warning that couldn't be written, though the answer is still printed. A million events take up to 8 seconds and 2 GB.
 
 ## The trace
 Each line is `TIME PID[/TID] SEQUENCE EVENT`, as in [examples/host.trace](examples/host.trace), and ends with a newline. Blank lines, and those that begin with `#`, are skipped. A trace with no events is refused, since that's what a failed recorder leaves.
@@ -47,7 +47,7 @@ Lines may come in any order. A child waits for its fork, and a process's events 
 - **User namespaces.** The tool knows of none, so a container's root counts as the host's, and `who` lists a process whose capability only counts inside its own namespace.
 
 ## What's proved
-The proofs begin at the events that were read from the trace, and end at each process's history and what `who` and `grew` find in it. They hold however the threads are scheduled.
+These proofs begin at the events that were read from the trace, and end at each process's history and what `who` and `grew` find in it. They hold however the threads are scheduled.
 - In every state that the tool holds, the effective set is within the permitted set, and the ambient set is within both the permitted and the inheritable set. That includes the state after any exec.
 - A capset never adds to a process's permitted set, and nor does any other event but an exec. An exec adds only what's in the bounding or the inheritable set, and nothing if it's marked `no_new_privs`.
 - An exec keeps every ambient capability, and makes it effective, unless its file has capabilities, its euid differs from its uid, or it's `setgid` without `no_new_privs`.
@@ -56,13 +56,16 @@ The proofs begin at the events that were read from the trace, and end at each pr
 - Each fork begins a child with the pid that it names. The child has all five sets and the security bits of its parent, as they stood just before the fork.
 - Each event goes to the process that had its pid at that time, and is applied in the order that's given above, and never twice. That none is left unapplied is checked on every run, before any answer is printed.
 - A trace is refused if it has a gap or a repeat in a thread's numbers, a thread whose time runs backward, an event outside its process's life, or a start or fork of a pid that hasn't exited at an earlier time. That a good trace is accepted, and that processes which fork each other are refused, are only tested.
-- No command prints an answer unless at least one event was read from the trace.
 - Each permitted capability is credited to exactly one start or exec. That it's the right one is only tested.
 - The stretches that `who` finds for a process cover just the steps at which it had the capability, and what `grew` finds at a step is just what that step added. Where one stretch ends and the next begins, applying `--after`, and printing the rows are only tested.
+
+Two more are about the command as a whole.
+- No command prints an answer unless at least one event was read from the trace.
+- If doubts are found in a trace, no command exits with 0 unless a write to standard error succeeded. Finding the doubts, what the warning says, and that a lost one still gives the answer and exit code 3, are only tested.
 
 ## What's only tested
 - Each event's exact result, and which exec gets the credit, are compared with a model of capabilities(7) on generated traces. Those use three capabilities, and times as little as a nanosecond apart. No test uses a running kernel. The rules were compared with one by hand, but only for a single thread with uid 0.
 - What `show`, `who`, `grew` and `check` print is compared with that model too, with `--at` and `--after` on either side of every event. The reason that `check` gives for a refusal is tested by examples.
 - A second model says which traces are possible. The tool has to refuse just the others, among generated traces with an event lost, repeated or altered, and among all traces of up to four starts, forks and exits over two pids and three times.
 - That a replay finishes is only tested. Simulated replays, in many orders of their threads, also check the subset rules at every moment, that no fork is ever seen half done, and that the results match a sequential order of the trace.
-- Reading the format is tested by examples, by the generated traces, by generated SETs in each place where one may stand, and by programs' names with any byte in them. The command line is tested by examples. The built program is run on traces of 200,000 events.
+- Reading the format is tested by examples, by the generated traces, by generated SETs in each place where one may stand, and by programs' names with any byte in them. The command line is tested by examples. The built program is run on traces of 200,000 events, and with a standard error that can't be written.

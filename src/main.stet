@@ -42,29 +42,33 @@ fn load(trace: cli.FileOrDash) -> List<Process> {
   replay(plan)
 }
 
-// Loads a trace for a question, whose answer mustn't pass for certain if it isn't.
-fn load_and_warn(trace: cli.FileOrDash) -> List<Process> {
+// What to print, and the exit code if all of it is printed.
+data Answer { output: Text, exit_code: u8 }
+
+// Answers a question about a trace, which mustn't pass for certain if it isn't.
+fn warn_and_report(trace: cli.FileOrDash, report: fn([Process]) -> Text) -> Answer {
   processes = load(trace)
   count = reports.doubts(processes).size
-  if count > 0 {
-    io.print_error(
-      "capreplay: warning: check lists {count.with_noun("doubt", "doubts")} about this trace"
-    )
-  }
-
-  processes
+  warning =
+    "capreplay: warning: check lists {count.with_noun("doubt", "doubts")} about this trace\n"
+  is_warning_lost = count > 0 and Stderr.write(warning) is not :done
+  Answer { output: report(processes), exit_code: if is_warning_lost { 3 } else { 0 } }
 }
 
-fn answer(command: Command) -> Text {
+fn answer(command: Command) -> Answer {
   match command {
-    :show(trace, show) => reports.show(load_and_warn(trace), show.at, show.pid)
+    :show(trace, show) =>
+      warn_and_report(trace, processes => reports.show(processes, show.at, show.pid))
     :who(name, trace, who) => {
       capability =
         read_capability(name) else fail cli.invalid("capreplay", "{name} isn't a capability")
-      reports.who(load_and_warn(trace), who.set, capability, who.after)
+      warn_and_report(trace, processes => reports.who(processes, who.set, capability, who.after))
     }
-    :grew(trace) => reports.grew(load_and_warn(trace))
-    :check(trace) => reports.doubts(load(trace)).join("")
+    :grew(trace) => warn_and_report(trace, reports.grew)
+    :check(trace) => {
+      doubts = reports.doubts(load(trace))
+      Answer { output: doubts.join(""), exit_code: if doubts.is_empty() { 0 } else { 1 } }
+    }
   }
 }
 
@@ -79,7 +83,7 @@ fn main() -> u8 {
   }
 
   command = cli.read<Command>("capreplay") catch e { return cli.report(e) }
-  output = answer(command) catch e {
+  Answer { output, exit_code } = answer(command) catch e {
     return match e {
       cli.Error(mistake) => cli.report(mistake)
       BadTrace(bad) => complain(2, "line {bad.line}: {bad.problem}")
@@ -93,7 +97,7 @@ fn main() -> u8 {
     return complain(3, "the output is incomplete: {e.text()}")
   }
 
-  if command is :check(_) and not output.is_empty() { 1 } else { 0 }
+  exit_code
 }
 
 fn complain(exit_code: u8, message: Str) -> u8 {
