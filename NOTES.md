@@ -28,7 +28,7 @@ None.
 - `show --at T` gives the state after every event at T. `who --after T` also lists a process that lost the capability exactly at T, or held it for no measurable time.
 - `who` begins a new row at each exec, and when the capability becomes or stops being permitted or effective. A process with no `exit` holds it to the end.
 - A process's first sets, from a `start` or a fork, don't count as growth.
-- `show` and `who` list processes in order of birth, and by pid if that ties. `grew` goes by time, and `check` by line. An answer with no rows prints nothing, and exits with 0.
+- `show` and `who` list processes in order of birth, and by pid if that ties. `grew` goes by time, and `check` by line. An answer with no rows prints nothing, and exits with 0 unless a warning was lost.
 - `check` lists a tie once for each process and time, however many events share it. It names the first change, and the first event of another thread. A birth or an exit never ties, and nor do forks alone.
 - A fork or a `start` of a pid that hasn't exited is refused.
 - The tool knows the 41 capabilities up to `checkpoint_restore`, and refuses a mask with a higher bit.
