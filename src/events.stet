@@ -2,6 +2,7 @@
 import ./capabilities { CapSet, no_caps }
 import ./credentials { Capset, Change, Credentials, Exec, FileCaps }
 import ./secure_bits { SecureBits }
+import ./user_ids { UserIds }
 
 // Seconds, from any origin.
 pub type Time = Decimal(9)
@@ -155,10 +156,23 @@ fn parse_credentials(words: [Text]) -> Credentials {
     parse_set(fields.required("bounding")),
     parse_set(fields.required("ambient")),
     parse_bits(fields.required("securebits")),
+    if fields.has("uid") or fields.has("euid") or fields.has("suid") {
+      parse_user_ids(edit fields)
+    } else {
+      none
+    },
   )
   fields.finish()
   credentials else fail BadLine {
     problem: "effective has to be within permitted, and ambient within permitted and inheritable",
+  }
+}
+
+fn parse_user_ids(edit fields: Fields) -> UserIds {
+  UserIds {
+    real: parse_user_id(fields.required("uid")),
+    effective: parse_user_id(fields.required("euid")),
+    saved: parse_user_id(fields.required("suid")),
   }
 }
 
@@ -207,8 +221,14 @@ type Fields { unread: List<Str> }
 
 fn Fields.of(words: [Text]) -> Fields { Fields { unread: words.map(word => word[..]) } }
 
+fn Fields.find(self, name: Str) -> Int? {
+  @unread.find_where(word => word.cut('=') is (key, some(_)) and key == name)
+}
+
+fn Fields.has(self, name: Str) -> Bool { @find(name) is not none }
+
 fn Fields.optional(edit self, name: Str) -> Text? {
-  at = try @unread.find_where(word => word.cut('=') is (key, some(_)) and key == name)
+  at = try @find(name)
   copy @unread.remove(at)[name.size + 1..]
 }
 
@@ -230,6 +250,14 @@ fn Fields.finish(self) {
 
 fn parse_id(text: Str) -> u32 {
   u32.of(text.to_u64() else fail not_a("32-bit id", text)) else fail not_a("32-bit id", text)
+}
+
+// To Linux, the next number means "leave unchanged", so a recorder that writes it has given no id.
+const max_user_id = 4_294_967_294
+
+fn parse_user_id(text: Str) -> u32 {
+  if text.to_u64() is some(id) and id <= max_user_id { return u32(id) }
+  fail not_a("user id from 0 to {max_user_id}", text)
 }
 
 fn parse_set(text: Str) -> CapSet {

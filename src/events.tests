@@ -209,3 +209,26 @@ test "a process can't start with sets that don't fit each other" {
   expect problem_with("1 1 1 start /x {sets} bounding=all securebits=none")
     .starts_with("effective has to be within permitted")
 }
+
+test "a start gives all three ids, or none" {
+  expect action_of("start /x {root}") is :start(_, unknown) and unknown.uids is none
+  expect action_of("start /x suid=4294967294 {root} euid=7 uid=0") is :start(_, known)
+    and known.uids == UserIds { real: 0, effective: 7, saved: 4294967294 }
+
+  (given, missing) = each(
+    ("uid=0", "euid"),
+    ("euid=0", "uid"),
+    ("suid=0", "uid"),
+    ("uid=0 euid=0", "suid"),
+    ("uid=0 suid=0", "euid"),
+    ("euid=0 suid=0", "uid"),
+  )
+  expect problem_with("1 1 1 start /x {root} {given}") == "{missing}= is missing"
+}
+
+test "a bad user id is refused, wherever it stands" {
+  ids = each("uid=ID euid=0 suid=0", "uid=0 euid=ID suid=0", "uid=0 euid=0 suid=ID")
+  id = each("4294967295", "4294967296", "18446744073709551616", "-1", "+1", "0x0", "www", "")
+  expect problem_with("1 1 1 start /x {root} {ids.replace("ID", id)}")
+    == "\"{id}\" isn't a user id from 0 to 4294967294"
+}

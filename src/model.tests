@@ -3,6 +3,7 @@
 import ./capabilities { CapSet, Capability }
 import ./credentials { Capset, Change, Credentials, Exec, FileCaps }
 import ./secure_bits { SecureBit, SecureBits }
+import ./user_ids { UserIds }
 
 pub type Caps = Set<Capability>
 
@@ -26,6 +27,7 @@ pub data Model {
   bounding: Caps,
   ambient: Caps,
   bits: Set<SecureBit>,
+  users: Users?,
 }
 
 pub type Bits = List<SecureBit> where it.size <= 3
@@ -38,6 +40,7 @@ pub data Seed {
   not_bounding: Pick,
   ambient: Pick,
   bits: Bits,
+  users: Users?,
 }
 
 pub fn Seed.full() -> Seed {
@@ -49,6 +52,7 @@ pub fn Seed.full() -> Seed {
     not_bounding: nothing,
     ambient: nothing,
     bits: [],
+    users: none,
   }
 }
 
@@ -63,6 +67,7 @@ pub fn Seed.model(self) -> Model {
     bounding: all.difference(@not_bounding.caps()),
     ambient: @ambient.caps().intersection(permitted).intersection(inheritable),
     bits: Set.of(@bits),
+    users: @users,
   }
 }
 
@@ -74,6 +79,7 @@ pub fn Model.real(self) -> Credentials {
     CapSet.of(@bounding.keys()),
     CapSet.of(@ambient.keys()),
     SecureBits.of(@bits.keys()),
+    @users.map(users => users.ids()),
   ) else panic("the model's sets fit each other")
 }
 
@@ -82,6 +88,14 @@ pub table User | id: u32 {
   ann          | 1000
   bo           | 1001
 }
+
+pub data Users { real: User, effective: User, saved: User }
+
+fn Users.ids(self) -> UserIds {
+  UserIds { real: @real.id, effective: @effective.id, saved: @saved.id }
+}
+
+pub fn Users.listed(self) -> Text { "{@real.id},{@effective.id},{@saved.id}" }
 
 pub data File { permitted: Pick, inheritable: Pick, is_effective: Bool }
 pub data Launch { user: User, setuid_to: User?, is_setgid: Bool, no_new_privs: Bool, file: File? }
@@ -225,5 +239,10 @@ fn Model.after_exec(self, launch: Launch) -> Model? {
   next.permitted = granted.union(next.ambient)
   next.effective = if is_effective { next.permitted } else { next.ambient }
   next.bits.swap_remove(:keep_caps)
+  if @users is not none {
+    effective = launch.effective_user()
+    next.users = Users { real: launch.user, effective, saved: effective }
+  }
+
   next
 }

@@ -29,6 +29,7 @@ fn describe(process: Process, state: State) -> Text {
   }
 
   text.add(field("securebits", state.credentials.securebits.text()))
+  if state.credentials.uids is some(uids) { text.add(field("uids", uids.text())) }
 
   for grant in state.image.grants {
     held = grant.capabilities.intersection(state.credentials.permitted)

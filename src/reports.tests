@@ -36,6 +36,7 @@ fn expected_block(birth: Snapshot, now: Snapshot) -> Text {
       securebits   {bit_names(SecureBit.all.filter(bit => model.bits.has(bit)))}
 
     """
+  if model.users is some(users) { text.add("  uids         {users.listed()}\n") }
   for grantor in now.grantors {
     credited = model.permitted.filter(cap => now.granted_at[cap] == grantor.line)
     if not credited.is_empty() {
@@ -96,6 +97,19 @@ test "show credits each permitted capability once, and nothing else" {
     == ["chown,kill,bpf by exec of /b as root in 1 at 5 (line 6)"]
   expect granted_lines(show(processes, 6, none))
     == ["kill by exec of /b as root in 1 at 5 (line 6)"]
+}
+
+test "show gives the ids that a start gave, a fork copied or an exec set" {
+  processes = replay(plan_of([
+    "0 1 1 root uid=1 euid=2 suid=3",
+    "1 1 2 fork 2",
+    "2 1 3 exec /a uid=1 euid=4294967295",
+    "0 3 1 root",
+    "1 3 2 exec /a uid=1",
+  ]))
+  expect show(processes, none, 2).contains("  securebits   none\n  uids         1,2,3\n  granted ")
+  expect show(processes, none, 1).contains("  uids         1,4294967295,4294967295\n")
+  expect not show(processes, none, 3).contains("uids")
 }
 
 test "show finds whichever process had the pid at that time" {

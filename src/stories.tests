@@ -1,7 +1,7 @@
 // Generated traces of a whole host, and a model that applies their events one at a time.
 import random
 import ./capabilities { Capability }
-import ./model { Caps, Model, Request, Seed }
+import ./model { Caps, Model, Request, Seed, Users }
 import ./secure_bits { SecureBit }
 
 pub type Deed = start(Seed) | fork | ask(Request) | exit
@@ -123,6 +123,7 @@ fn Record.action(self) -> Text {
       "start {@program()} {three_sets(model.permitted, model.effective, model.inheritable)} "
         + "bounding={names(model.bounding)} ambient={names(model.ambient)} "
         + "securebits={bit_names(model.bits.keys())}"
+        + (model.users.map(users => " {three_ids(users)}") else "")
     }
     :fork => "fork {@child_pid}"
     :exit => "exit"
@@ -149,6 +150,10 @@ fn Record.action(self) -> Text {
 
 fn three_sets(permitted: Caps, effective: Caps, inheritable: Caps) -> Text {
   "permitted={names(permitted)} effective={names(effective)} inheritable={names(inheritable)}"
+}
+
+fn three_ids(users: Users) -> Text {
+  "uid={users.real.id} euid={users.effective.id} suid={users.saved.id}"
 }
 
 pub fn names(caps: Caps) -> Text {
