@@ -31,7 +31,8 @@ pub spec fn is_held(step: Step, name: SetName, capability: Capability) -> Bool {
 pub data Span { first: Int, end: Int }
 
 // Returns the spans in which the process has the capability in that set. A new one begins at each
-// exec, and whenever the capability becomes or stops being permitted or effective.
+// exec, at each change of ids, and whenever the capability becomes or stops being permitted or
+// effective.
 pub fn holdings(steps: [Step], name: SetName, capability: Capability) -> List<Span> {
   // Every step at which the process has it is in a span, and no other step is.
   claim every at in 0..steps.size {
@@ -74,6 +75,7 @@ fn continues(before: Step, step: Step, capability: Capability) -> Bool {
   now = step.state.credentials
   has_new_program = step.event.action is :change(:exec(_)) and step.refusal is none
   not has_new_program
+    and was.uids == now.uids
     and was.permitted.has(capability) == now.permitted.has(capability)
     and was.effective.has(capability) == now.effective.has(capability)
 }

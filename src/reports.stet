@@ -44,23 +44,28 @@ fn describe(process: Process, state: State) -> Text {
 fn field(name: Str, value: Str) -> Text { "  {name.pad_end(12)} {value}\n" }
 
 pub fn who(processes: [Process], name: SetName, capability: Capability, after: Time?) -> Text {
+  has_uids = processes.any(process => process.steps[0].state.credentials.uids is not none)
   var rows = List<List<Text>>()
   for process in processes {
     for span in queries.holdings(process.steps, name, capability) {
       if after is some(time) and not span.reaches(process.steps, time) { continue }
       Step { event, state, .. } = process.steps[span.first]
-      rows.push([
+      var row: List<Text> = [
         "{process.pid}",
         time_text(event.time),
         span.until(process.steps).map(time => time_text(time)) else "end",
         if state.credentials.effective.has(capability) { "yes" } else { "no" },
         state.image.program,
         state.grant_of(capability).map(grant => grantor(grant)) else "-",
-      ])
+      ]
+      if has_uids { row.insert(1, state.credentials.uids?.text() else "-") }
+      rows.push(row)
     }
   }
 
-  tabulate(["PID", "FROM", "UNTIL", "EFFECTIVE", "PROGRAM", "GRANTED BY"], rows)
+  var heading: List<Text> = ["PID", "FROM", "UNTIL", "EFFECTIVE", "PROGRAM", "GRANTED BY"]
+  if has_uids { heading.insert(1, "UIDS") }
+  tabulate(heading, rows)
 }
 
 pub fn grew(processes: [Process]) -> Text {

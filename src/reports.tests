@@ -137,18 +137,21 @@ fn holding_in(snapshot: Snapshot, name: SetName, cap: Capability) -> Text? {
 }
 
 fn expected_who(host: Host, name: SetName, cap: Capability, after: Int?) -> List<Text> {
+  gives_ids = host.by_birth()
+    .any(history => history[0].record.deed is :start(seed) and seed.users is not none)
   var expected = List<Text>()
   for history in host.by_birth() {
-    holdings = history.map(snapshot => holding_in(snapshot, name, cap))
+    holdings = history.map(snapshot => (snapshot.model.users, holding_in(snapshot, name, cap)))
     for at, snapshot in history {
-      holding = holdings[at] else continue
-      if at > 0 and holdings[at - 1] == holding { continue }
+      (users, some(holding)) = holdings[at] else continue
+      if at > 0 and holdings[at - 1] == holdings[at] { continue }
       lost = holdings[at..]
-        .find_where(later => later != holding)
+        .find_where(later => later != holdings[at])
         .map(ahead => history[at + ahead].record.time)
       if lost is some(time) and after is some(limit) and time < limit { continue }
       until = lost.map(time => seconds(time)) else "end"
-      expected.push("{snapshot.pid} {seconds(snapshot.record.time)} {until} {holding}")
+      uids = if gives_ids { " {users?.listed() else "-"}" } else { "" }
+      expected.push("{snapshot.pid}{uids} {seconds(snapshot.record.time)} {until} {holding}")
     }
   }
 
@@ -177,6 +180,15 @@ test "who begins a new row when a program execs itself" {
     "1 1 2 yes /a exec of /a as root in 1 at 1 (line 2)",
     "1 2 end yes /a exec of /a as root in 1 at 2 (line 3)",
   ]
+}
+
+test "who has a column of ids if any start gives them, even one that has no row" {
+  processes = replay(plan_of(["0 1 1 root uid=0 euid=0 suid=0", "1 1 2 exit", "2 2 1 root"]))
+  expect who(processes, :permitted, :kill, 2) == """
+    PID  UIDS  FROM  UNTIL  EFFECTIVE  PROGRAM  GRANTED BY
+    2    -     2     end    yes        /init    start of /init in 2 at 2 (line 3)
+
+    """
 }
 
 test "grew agrees with the model" (story: Story) {
