@@ -20,7 +20,7 @@ type Command =
   | show(trace: cli.FileOrDash, Show)  // print each running process's sets, and what granted them
   | who(capability: Text, trace: cli.FileOrDash, Who)  // list who held a capability, and when
   | grew(trace: cli.FileOrDash)  // list every step where a set grew
-  // list events that Linux would refuse, or that have no clear order
+  // list events that Linux would refuse, that have no clear order, or that suggest a lost setuid
   | check(trace: cli.FileOrDash)
 
 data Show {

@@ -251,3 +251,27 @@ test "events with the same time raise no doubt if their order is known or can't 
   ])
   with_tool(() => { expect run_command("check -", input) == CommandResult {} })
 }
+
+test "an exec that changes the real id is a doubt, unless it's ignored" with scenarios {
+  input = trace([
+    "0 7 1 root uid=0 euid=0 suid=0",
+    "1 7 2 drop bounding bpf",
+    "2 7 3 exec /a uid=44 file_permitted=bpf file_effective",
+    "3 7 4 exec /b uid=33",
+    "4 7 5 exec /c uid=33 euid=0",
+  ])
+  with_tool(() => {
+    expect run_command("check -", input) == CommandResult {
+      exit_code: 1,
+      stdout: """
+        line 3: the exec by 7/7 was ignored, because the program wouldn't get all of its file's permitted set
+        line 4: the exec by 7/7 has uid 33, not 0, so a setuid may be missing
+
+        """,
+    }
+
+    shown = run_command("show - --at 3", input)
+    expect shown.stdout.contains("  uids         33,33,33\n")
+    expect shown.stderr == "capreplay: warning: check lists 2 doubts about this trace\n"
+  })
+}

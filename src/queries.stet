@@ -107,6 +107,7 @@ pub fn gained_at(steps: [Step], at: Int, name: SetName) -> CapSet {
 pub type Doubt =
   | refused(Frozen<Event>, Refusal)
   | unordered(Frozen<Event>, Frozen<Event>)  // a change, and another thread's event at its time
+  | new_real_id(Frozen<Event>, was: u32, now: u32)  // On Linux, no exec changes the real id.
 
 pub fn doubts(steps: [Step]) -> List<Doubt> {
   var found = List<Doubt>()
@@ -120,8 +121,15 @@ pub fn doubts(steps: [Step]) -> List<Doubt> {
     found.push(:unordered(change, other))
   }
 
-  for step in steps {
-    if step.refusal is some(refusal) { found.push(:refused(step.event, refusal)) }
+  for at in 1..steps.size {
+    step = steps[at]
+    if step.refusal is some(refusal) {
+      found.push(:refused(step.event, refusal))
+    } else if step.event.action is :change(:exec(exec))
+        and steps[at - 1].state.credentials.uids is some(was)
+        and exec.uid != was.real {
+      found.push(:new_real_id(step.event, was.real, exec.uid))
+    }
   }
 
   found

@@ -111,6 +111,10 @@ pub fn doubts(processes: [Process]) -> List<Text> {
           "{subject(change.value)} has the same time as {subject(other.value)} (line {other.line}), "
             + "so the lower thread id went first",
         )
+        :new_real_id(event, was, now) => (
+          event.line,
+          "{subject(event.value)} has uid {now}, not {was}, so a setuid may be missing",
+        )
       })
     }
   }

@@ -247,12 +247,20 @@ fn refusal_at(history: [Snapshot], at: Int) -> Text? {
   panic("the model refuses it")
 }
 
+fn missing_setuid_at(history: [Snapshot], at: Int) -> Text? {
+  record = history[at].record
+  was = (try history[at - 1].model.users).real
+  now = (try history[at].model.users).real
+  if record.deed is not :ask(:exec(_)) or now == was { return none }
+  "{record.subject()} has uid {now.id}, not {was.id}, so a setuid may be missing"
+}
+
 test "check agrees with the model" (story: Story) {
   var expected = List<(Int, Text)>()
   for _, history in host_after(story.records()).histories {
     for at in 1..history.size {
       line = history[at].record.line
-      for found in [tie_at(history, at), refusal_at(history, at)] {
+      for found in [tie_at(history, at), refusal_at(history, at), missing_setuid_at(history, at)] {
         if found is some(doubt) { expected.push((line, "line {line}: {doubt}\n")) }
       }
     }

@@ -8,6 +8,7 @@ CERTAIN = ("0 1 1 start /init permitted=kill effective=none inheritable=none bou
            "1 1 2 exec /bin/sh uid=0\n")
 REFUSED = CERTAIN + "2 1 3 raise ambient kill\n"
 TIED = CERTAIN + "2 1/2 1 drop bounding kill\n2 1/3 1 fork 5\n"
+NEW_REAL_ID = CERTAIN.replace("securebits=none", "securebits=none uid=7 euid=7 suid=7")
 QUESTIONS = ["who sys_module -", "who sys_module - --set ambient", "show -", "grew -"]
 
 
@@ -44,7 +45,7 @@ def expect_exits(command, trace, if_written, if_lost):
 for command in QUESTIONS + ["check -"]:
     expect_exits(command, CERTAIN, if_written=0, if_lost=0)
 
-for trace in [REFUSED, TIED]:
+for trace in [REFUSED, TIED, NEW_REAL_ID]:
     expect_exits("check -", trace, if_written=1, if_lost=1)
     for command in QUESTIONS:
         expect_exits(command, trace, if_written=0, if_lost=3)
