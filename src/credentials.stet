@@ -63,6 +63,7 @@ pub type Change =
   | drop_ambient(CapSet)
   | raise_ambient(CapSet)
   | securebits(SecureBits)
+  | setuid(UserIds)
 
 // Why the kernel would have refused a change.
 pub table Refusal         | reason: Str {
@@ -70,6 +71,7 @@ pub table Refusal         | reason: Str {
   effective_not_permitted | "it makes a capability effective that isn't permitted"
   inheritable_not_bounded | "it makes a capability inheritable that isn't in the bounding set"
   needs_setpcap           | "it needs setpcap in the effective set"
+  needs_setuid            | "it needs setuid in the effective set"
   ambient_not_held        | "the capability isn't both permitted and inheritable"
   ambient_forbidden       | "no_cap_ambient_raise is set"
   bit_locked              | "it changes a security bit that's locked"
@@ -123,6 +125,7 @@ pub fn Credentials.after(self, change: Change) -> Credentials fails Refusal {
     :drop_ambient(dropped) => Credentials { ..self, ambient: @ambient.without(dropped) }
     :raise_ambient(raised) => @after_raise(raised)
     :securebits(wanted) => @after_securebits(wanted)
+    :setuid(wanted) => @after_setuid(wanted)
   }
 }
 
@@ -155,6 +158,25 @@ fn Credentials.after_securebits(self, wanted: SecureBits) -> Credentials {
   // Any process may change keep_caps, by PR_SET_KEEPCAPS.
   if wanted.without(:keep_caps) != @securebits.without(:keep_caps) { @need_setpcap() }
   Credentials { ..self, securebits: wanted }
+}
+
+fn Credentials.after_setuid(self, now: UserIds) -> Credentials {
+  was = @uids else panic("a plan has no setuid in a process whose ids aren't known")
+  if not now.is_within(was) and not @effective.has(:setuid) { fail Refusal.needs_setuid }
+  if @securebits.has(:no_setuid_fixup) { return Credentials { ..self, uids: now } }
+
+  var permitted = @permitted, effective = @effective, ambient = @ambient
+  if was.has(0) and not now.has(0) {
+    ambient = no_caps
+    if not @securebits.has(:keep_caps) {
+      permitted = no_caps
+      effective = no_caps
+    }
+  }
+
+  if was.effective == 0 and now.effective != 0 { effective = no_caps }
+  if was.effective != 0 and now.effective == 0 { effective = permitted }
+  Credentials { ..self, permitted, effective, ambient, uids: now }
 }
 
 fn Credentials.after_exec(self, exec: Exec) -> Credentials {

@@ -1,4 +1,4 @@
-import ./model { Request, Seed }
+import ./model { Request, Seed, User, Users }
 
 fn caps(text: Str) -> CapSet { CapSet.read(text) else panic("that's a set") }
 
@@ -98,12 +98,34 @@ test "an inheritable capability outlives its drop from the bounding set" {
 test "changes agree with the model" (seed: Seed, requests: List<Request>) {
   var expected = seed.model()
   for request in requests {
+    // The plan refuses that trace.
+    if request is :setuid(_) and expected.users is none { continue }
     before = expected.real()
     if expected.after(request) is some(next) {
       expect before.after(request.real()) == next.real()
       expected = next
     } else {
       expect before.after(request.real()) fails _
+    }
+  }
+}
+
+test "every setuid among three users agrees with the model" (seed: Seed) {
+  triples = User.all.flat_map(real => User.all.flat_map(effective => User.all.map(saved => Users {
+    real,
+    effective,
+    saved,
+  })))
+
+  for users in triples {
+    before = Seed { ..seed, users }.model()
+    for wanted in triples {
+      request = Request.setuid(wanted)
+      if before.after(request) is some(next) {
+        expect before.real().after(request.real()) == next.real()
+      } else {
+        expect before.real().after(request.real()) fails :needs_setuid
+      }
     }
   }
 }

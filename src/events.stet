@@ -27,6 +27,7 @@ pub fn Action.word(self) -> Str {
     :change(:drop_bounding(_)) | :change(:drop_ambient(_)) => "drop"
     :change(:raise_ambient(_)) => "raise"
     :change(:securebits(_)) => "securebits"
+    :change(:setuid(_)) => "setuid"
     :exit => "exit"
   }
 }
@@ -141,6 +142,12 @@ fn parse_action(word: Str, operands: [Text]) -> Action {
     "securebits" => {
       [bits] = operands else fail usage("securebits BITS")
       :change(:securebits(parse_bits(bits)))
+    }
+    "setuid" => {
+      var fields = Fields.of(operands)
+      uids = parse_user_ids(edit fields)
+      fields.finish()
+      :change(:setuid(uids))
     }
     "exit" => if operands.is_empty() { :exit } else { fail usage("nothing after exit") }
     else => fail not_a("kind of event", word)

@@ -28,6 +28,8 @@ test "each kind of event is read" {
   expect action_of("drop ambient kill") == :change(:drop_ambient(kill))
   expect action_of("raise ambient kill") == :change(:raise_ambient(kill))
   expect action_of("securebits noroot") == :change(:securebits(noroot))
+  expect action_of("setuid suid=4294967294 uid=0 euid=7")
+    == :change(:setuid(UserIds { real: 0, effective: 7, saved: 4294967294 }))
   expect action_of("capset inheritable=bpf permitted=all effective=kill")
     == :change(:capset(Capset { permitted: all_caps, effective: kill, inheritable: bpf }))
   expect action_of("exec /x uid=7") == :change(:exec(Exec { program: "/x", uid: 7, euid: 7 }))
@@ -178,26 +180,31 @@ test "a last line that may have been cut short is refused" {
 }
 
 test problem_with {
-  "1 1 1"                         => "expected TIME PID[/TID] SEQUENCE EVENT"
-  "x 1 1 exit"                    => `"x" isn't a time in seconds, with at most 9 places`
-  "0.0000000001 1 1 exit"         => `"0.0000000001" isn't a time in seconds, with at most 9 places`
-  "99999999999 1 1 exit"          => `"99999999999" isn't a time in seconds, with at most 9 places`
-  "1 1/ 1 exit"                   => `"" isn't a 32-bit id`
-  "1 1 -1 exit"                   => `"-1" isn't a sequence number`
-  "1 1 1 jump"                    => `"jump" isn't a kind of event`
-  "1 1 1 exit 0"                  => "expected nothing after exit"
-  "1 1 1 fork"                    => "expected fork PID"
-  "1 1 1 fork 4294967296"         => `"4294967296" isn't a 32-bit id`
-  "1 1 1 start"                   => "expected start PROGRAM FIELDS"
-  "1 1 1 securebits"              => "expected securebits BITS"
-  "1 1 1 exec"                    => "expected exec PROGRAM FIELDS"
-  "1 1 1 exec /x"                 => "uid= is missing"
-  "1 1 1 exec /x uid=1 uid=0"     => `"uid=0" is unknown or repeated`
-  "1 1 1 exec /x uid=1 setgid=no" => `"setgid=no" is unknown or repeated`
-  "1 1 1 drop permitted kill"     => "expected drop bounding SET, or drop ambient SET"
-  "1 1 1 raise bounding kill"     => "expected raise ambient SET"
-  "1 1 1 drop bounding fly"       => `"fly" isn't a set of capabilities`
-  "1 1 1 securebits root"         => `"root" isn't a list of security bits`
+  "1 1 1"                                    => "expected TIME PID[/TID] SEQUENCE EVENT"
+  "x 1 1 exit"                               => `"x" isn't a time in seconds, with at most 9 places`
+  "0.0000000001 1 1 exit"                    => `"0.0000000001" isn't a time in seconds, with at most 9 places`
+  "99999999999 1 1 exit"                     => `"99999999999" isn't a time in seconds, with at most 9 places`
+  "1 1/ 1 exit"                              => `"" isn't a 32-bit id`
+  "1 1 -1 exit"                              => `"-1" isn't a sequence number`
+  "1 1 1 jump"                               => `"jump" isn't a kind of event`
+  "1 1 1 exit 0"                             => "expected nothing after exit"
+  "1 1 1 fork"                               => "expected fork PID"
+  "1 1 1 fork 4294967296"                    => `"4294967296" isn't a 32-bit id`
+  "1 1 1 start"                              => "expected start PROGRAM FIELDS"
+  "1 1 1 securebits"                         => "expected securebits BITS"
+  "1 1 1 exec"                               => "expected exec PROGRAM FIELDS"
+  "1 1 1 exec /x"                            => "uid= is missing"
+  "1 1 1 exec /x uid=1 uid=0"                => `"uid=0" is unknown or repeated`
+  "1 1 1 exec /x uid=1 setgid=no"            => `"setgid=no" is unknown or repeated`
+  "1 1 1 setuid"                             => "uid= is missing"
+  "1 1 1 setuid uid=0 suid=0"                => "euid= is missing"
+  "1 1 1 setuid uid=0 euid=0"                => "suid= is missing"
+  "1 1 1 setuid uid=0 euid=0 suid=0 fsuid=0" => `"fsuid=0" is unknown or repeated`
+  "1 1 1 exec /x uid=0 suid=0"               => `"suid=0" is unknown or repeated`
+  "1 1 1 drop permitted kill"                => "expected drop bounding SET, or drop ambient SET"
+  "1 1 1 raise bounding kill"                => "expected raise ambient SET"
+  "1 1 1 drop bounding fly"                  => `"fly" isn't a set of capabilities`
+  "1 1 1 securebits root"                    => `"root" isn't a list of security bits`
 }
 
 test "a process can't start with sets that don't fit each other" {
@@ -227,8 +234,9 @@ test "a start gives all three ids, or none" {
 }
 
 test "a bad user id is refused, wherever it stands" {
+  event = each("start /x {root}", "setuid")
   ids = each("uid=ID euid=0 suid=0", "uid=0 euid=ID suid=0", "uid=0 euid=0 suid=ID")
   id = each("4294967295", "4294967296", "18446744073709551616", "-1", "+1", "0x0", "www", "")
-  expect problem_with("1 1 1 start /x {root} {ids.replace("ID", id)}")
+  expect problem_with("1 1 1 {event} {ids.replace("ID", id)}")
     == "\"{id}\" isn't a user id from 0 to 4294967294"
 }

@@ -1,5 +1,5 @@
 // A slow model of one process, written from capabilities(7), capset(2) and prctl(2). It has plain
-// Sets, three capabilities, and none of the real rules.
+// Sets, four capabilities, and none of the real rules.
 import ./capabilities { CapSet, Capability }
 import ./credentials { Capset, Change, Credentials, Exec, FileCaps }
 import ./secure_bits { SecureBit, SecureBits }
@@ -8,10 +8,11 @@ import ./user_ids { UserIds }
 pub type Caps = Set<Capability>
 
 // Generated events use just these capabilities, so that they often name the same one.
-pub data Pick { setpcap: Bool, net_raw: Bool, sys_module: Bool }
+pub data Pick { setuid: Bool, setpcap: Bool, net_raw: Bool, sys_module: Bool }
 
 pub fn Pick.caps(self) -> Caps {
   var caps = Set<Capability>()
+  if @setuid { caps.add(:setuid) }
   if @setpcap { caps.add(:setpcap) }
   if @net_raw { caps.add(:net_raw) }
   if @sys_module { caps.add(:sys_module) }
@@ -44,7 +45,7 @@ pub data Seed {
 }
 
 pub fn Seed.full() -> Seed {
-  nothing = Pick { setpcap: false, net_raw: false, sys_module: false }
+  nothing = Pick { setuid: false, setpcap: false, net_raw: false, sys_module: false }
   Seed {
     not_permitted: nothing,
     not_effective: nothing,
@@ -57,7 +58,7 @@ pub fn Seed.full() -> Seed {
 }
 
 pub fn Seed.model(self) -> Model {
-  all = Pick { setpcap: true, net_raw: true, sys_module: true }.caps()
+  all = Pick { setuid: true, setpcap: true, net_raw: true, sys_module: true }.caps()
   permitted = all.difference(@not_permitted.caps())
   inheritable = all.difference(@not_inheritable.caps())
   Model {
@@ -95,6 +96,8 @@ fn Users.ids(self) -> UserIds {
   UserIds { real: @real.id, effective: @effective.id, saved: @saved.id }
 }
 
+fn Users.all_three(self) -> Set<User> { Set.of([@real, @effective, @saved]) }
+
 pub fn Users.listed(self) -> Text { "{@real.id},{@effective.id},{@saved.id}" }
 
 pub data File { permitted: Pick, inheritable: Pick, is_effective: Bool }
@@ -124,6 +127,7 @@ pub type Request =
   | drop_ambient(Pick)
   | raise_ambient(Pick)
   | securebits(Bits)
+  | setuid(Users)
 
 pub fn Request.real(self) -> Change {
   match self {
@@ -137,6 +141,7 @@ pub fn Request.real(self) -> Change {
     :drop_ambient(pick) => :drop_ambient(pick.real())
     :raise_ambient(pick) => :raise_ambient(pick.real())
     :securebits(bits) => :securebits(SecureBits.of(bits))
+    :setuid(users) => :setuid(users.ids())
   }
 }
 
@@ -153,6 +158,7 @@ pub fn Model.after(self, request: Request) -> Model? {
   has_setpcap = @effective.has(:setpcap)
   match request {
     :exec(launch) => return @after_exec(launch)
+    :setuid(users) => return @after_setuid(users)
     :capset(permitted, effective, inheritable) => {
       next.permitted = permitted.caps()
       next.effective = effective.caps()
@@ -188,6 +194,27 @@ pub fn Model.after(self, request: Request) -> Model? {
         }
       }
     }
+  }
+
+  next
+}
+
+fn Model.after_setuid(self, users: Users) -> Model? {
+  before = @users else panic("no possible trace has a setuid where the ids aren't known")
+  if not @effective.has(:setuid) and not before.all_three().has_all(users.all_three()) {
+    return none
+  }
+
+  var next = Model { ..self, users }
+  if @bits.has(:no_setuid_fixup) { return next }
+  if before.all_three().difference(users.all_three()).has(:root) {
+    next.ambient = Set()
+    if not @bits.has(:keep_caps) { next = Model { ..next, permitted: Set(), effective: Set() } }
+  }
+
+  if before.effective != users.effective {
+    if before.effective == :root { next.effective = Set() }
+    if users.effective == :root { next.effective = next.permitted }
   }
 
   next

@@ -1,5 +1,6 @@
-// Sorts a trace's events into processes and threads, and refuses a trace whose order is impossible.
-// Every event in a plan gets its turn, so a replay can't wait forever.
+// Sorts a trace's events into processes and threads, and refuses a trace whose order is impossible,
+// or that has a setuid which can't be replayed. Every event in a plan gets its turn, so a replay
+// can't wait forever.
 import ./events { BadTrace, Event, lines_rise }
 import ./scripts {
   Script, are_made_from, is_in_order, lives_never_overlap, own_events, scripts_of, turn_count,
@@ -104,7 +105,7 @@ pub fn Plan.of(take events: List<Event>) -> Plan fails BadTrace {
 
   check_reused_pids(scripts)
   plan = Plan { scripts, threads, child_by_line }
-  plan.check_ancestry()
+  check_setuids(plan.scripts, plan.founders())
   plan
 }
 
@@ -174,24 +175,39 @@ fn check_reused_pids(scripts: [Script]) {
   }
 }
 
-// Processes that fork each other at the same time pass every other check.
-fn Plan.check_ancestry(self) {
-  var is_reached = @scripts.map(script => script.events[0].action is :start(_, _))
-  var pending = List<Int>()
-  for process, is_started in is_reached {
+// Returns the position of each process's founder: the one with a `start` that it is, or descends
+// from. Processes that fork each other at the same time have none, and pass every other check.
+fn Plan.founders(self) -> List<Int> {
+  var founders = List<Int?>(), pending = List<Int>()
+  for process, script in @scripts {
+    is_started = script.events[0].action is :start(_, _)
+    founders.push(if is_started { process } else { none })
     if is_started { pending.push(process) }
   }
 
   while pending.pop() is some(process) {
     for event in @scripts[process].events[1..] {
       child = @child_of(event.value) else continue
-      is_reached[child] = true
+      founders[child] = founders[process]
       pending.push(child)
     }
   }
 
-  orphan = @scripts[is_reached.find(false) else return]
+  orphan = @scripts[founders.find(none) else return founders.filter_map(each => each)]
   fail bad(orphan.events[0].value, "process {orphan.pid} doesn't descend from one that has a start")
+}
+
+// What a setuid does depends on the ids before it, and only a founder's `start` can give those.
+fn check_setuids(scripts: [Script], founders: [Int]) {
+  for process, script in scripts {
+    start = scripts[founders[process]].events[0]
+    if start.action is :start(_, credentials) and credentials.uids is not none { continue }
+    setuid = script.events.first_where(event => event.action is :change(:setuid(_))) else continue
+    fail bad(
+      setuid.value,
+      "process {script.pid} has a setuid, but the start at line {start.line} gives no user ids",
+    )
+  }
 }
 
 fn bad(event: Event, problem: Str) -> BadTrace { BadTrace { line: event.line, problem } }

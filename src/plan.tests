@@ -44,6 +44,22 @@ test "a pid can be used again after its exit" {
     == "1: [1, 2, 4], 2: [2, 3], 2: [4, 5]"
 }
 
+test "a setuid needs ids from the start that its process descends from" {
+  ids = "uid=0 euid=0 suid=0"
+
+  // A child may come before its parent in the plan.
+  family = "0 9 2 fork 5; 0 5 1 fork 2; 0 2 1 exec /a uid=0; 0 2 2 setuid {ids}"
+  expect planned("0 9 1 root {ids}; {family}") == "2: [3, 4, 5], 5: [2, 3], 9: [1, 2]"
+  expect planned("0 9 1 root; {family}")
+    == "5: process 2 has a setuid, but the start at line 1 gives no user ids"
+
+  // A pid that's used again keeps nothing from its last process.
+  expect planned("0 1 1 root {ids}; 1 1 2 exit; 2 1 1 root; 3 1 2 setuid {ids}")
+    == "4: process 1 has a setuid, but the start at line 3 gives no user ids"
+  expect planned("0 1 1 root; 1 1 2 exit; 2 1 1 root {ids}; 3 1 2 setuid {ids}")
+    == "1: [1, 2], 1: [3, 4]"
+}
+
 test "each thread gets its own turns" {
   expect plan_of(["0 1 1 root", "1 1/5 1 fork 2", "2 1 2 exit", "2 2 1 exit"]).threads == [
     Thread { process: 0, turns: [0, 2] },

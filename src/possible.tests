@@ -1,13 +1,16 @@
 // A model of which traces could have been recorded, and ways to damage one. It walks forward in
 // time, where the real code sorts events into processes first. It reads only what a line says.
+import ./model { Users }
 import ./stories { Record }
 
-// Each running process's records so far, by its pid.
-type Running = Map<Int, List<Record>>
+// A process's records so far.
+data Known { has_ids: Bool, records: List<Record> = [] }
+
+type Running = Map<Int, Known>  // by pid
 
 pub fn is_possible(records: [Record]) -> Bool {
   if records.is_empty() { return false }
-  var running = Running(), lives = List<List<Record>>()
+  var running = Running(), lives = List<Known>()
   for tied in records.sorted_by(each => each.time).chunks_by(each => each.time) {
     if not take_all(edit running, copy tied) { return false }
 
@@ -19,20 +22,29 @@ pub fn is_possible(records: [Record]) -> Bool {
     }
   }
 
-  (lives + running.values()).all(life => life.all(record => is_in_place(record, life)))
+  (lives + running.values()).all(
+    life => life.records.all(record => is_in_place(record, life.records))
+  )
 }
 
 // Takes records that have one time, in any order in which each process is born before it acts.
 fn take_all(edit running: Running, take left: List<Record>) -> Bool {
   while left.find_where(each => each.deed is :start(_) or running.has(each.pid)) is some(at) {
     record = left.remove(at)
+    has_ids = if record.deed is :start(seed) {
+      seed.users is not none
+    } else {
+      running[record.pid].has_ids
+    }
+
+    if record.deed is :ask(:setuid(_)) and not has_ids { return false }
     if record.deed is :start(_) | :fork {
       newborn = if record.deed is :fork { record.child_pid } else { record.pid }
       if running.has(newborn) { return false }
-      running[newborn] = []
+      running[newborn] = Known { has_ids }
     }
 
-    running.get_or_insert(record.pid, []).push(record)
+    running[record.pid].records.push(record)
   }
 
   left.is_empty()
@@ -61,6 +73,7 @@ pub type Damage =
   | other_thread
   | fork_other_pid
   | exit_instead
+  | setuid_instead
 
 // Damages the record at `at`, which may take a value from `other`. The result may still be
 // possible.
@@ -79,6 +92,8 @@ pub fn damaged(take records: List<Record>, damage: Damage, at: Int, other: Int) 
     :other_thread => records[at].tid = donor.tid
     :fork_other_pid => records[at] = Record { ..records[at], deed: :fork, child_pid: donor.pid }
     :exit_instead => records[at].deed = :exit
+    :setuid_instead =>
+      records[at].deed = :ask(:setuid(Users { real: :ann, effective: :root, saved: :bo }))
   }
 
   records

@@ -56,7 +56,7 @@ pub data Record {
 // Returns the records in the order of their lines, which is shuffled.
 pub fn Story.records(self) -> List<Record> {
   var records = List<Record>(), pids = List<Int>(), exits = Map<Int, Int>()
-  var time = @origin.nanoseconds
+  var has_ids = List<Bool>(), time = @origin.nanoseconds
   for move in @all_moves() {
     time += move.pause?.nanoseconds else 0
 
@@ -69,7 +69,11 @@ pub fn Story.records(self) -> List<Record> {
     is_start = move.deed is :start(_)
     if running.is_empty() and not is_start { continue }
     process = if is_start { pids.size } else { running[Int(move.who) % running.size] }
+    if move.deed is :ask(:setuid(_)) and not has_ids[process] { continue }  // It isn't possible.
+
     child = pids.size
+    if move.deed is :start(seed) { has_ids.push(seed.users is not none) }
+    if move.deed is :fork { has_ids.push(has_ids[process]) }
     if move.deed is :start(_) | :fork { pids.push(fresh) }
     if move.deed is :exit { exits[process] = time }
 
@@ -145,6 +149,7 @@ fn Record.action(self) -> Text {
     :ask(:drop_ambient(pick)) => "drop ambient {names(pick.caps())}"
     :ask(:raise_ambient(pick)) => "raise ambient {names(pick.caps())}"
     :ask(:securebits(bits)) => "securebits {bit_names(bits)}"
+    :ask(:setuid(users)) => "setuid {three_ids(users)}"
   }
 }
 
