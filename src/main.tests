@@ -1,6 +1,6 @@
 // These tests run the real main on a simulated machine.
 import server/scenarios { CommandResult, run_command, start_command, write_file }
-import ./samples { trace }
+import ./samples { root, trace }
 
 const host_trace: [u8] = embed "../examples/host.trace"
 
@@ -273,5 +273,199 @@ test "an exec that changes the real id is a doubt, unless it's ignored" with sce
     shown = run_command("show - --at 3", input)
     expect shown.stdout.contains("  uids         33,33,33\n")
     expect shown.stderr == "capreplay: warning: check lists 2 doubts about this trace\n"
+  })
+}
+
+const unprivileged =
+  "permitted=none effective=none inheritable=none bounding=all ambient=none securebits=none"
+
+test "who leaves out a worker that gave up root, but not one with keep_caps" with scenarios {
+  input = trace([
+    "0 1 1 start /usr/sbin/nginx {root} uid=0 euid=0 suid=0",
+    "1 1 2 fork 11",
+    "1.1 11 1 setuid uid=33 euid=33 suid=33",
+    "2 1 3 fork 12",
+    "2.1 12 1 securebits keep_caps",
+    "2.2 12 2 setuid uid=33 euid=33 suid=33",
+    "0 5 1 start /sbin/agent {root}",
+    "3 5 2 exec /bin/sh uid=0",
+  ])
+  with_tool(() => {
+    expect run_command("who sys_module - --after 2.15", input) == prints("""
+      PID  UIDS      FROM  UNTIL  EFFECTIVE  PROGRAM          GRANTED BY
+      1    0,0,0     0     end    yes        /usr/sbin/nginx  start of /usr/sbin/nginx in 1 at 0 (line 1)
+      5    -         0     3      yes        /sbin/agent      start of /sbin/agent in 5 at 0 (line 7)
+      5    -         3     end    yes        /bin/sh          exec of /bin/sh as root in 5 at 3 (line 8)
+      12   0,0,0     2     2.2    yes        /usr/sbin/nginx  start of /usr/sbin/nginx in 1 at 0 (line 1)
+      12   33,33,33  2.2   end    no         /usr/sbin/nginx  start of /usr/sbin/nginx in 1 at 0 (line 1)
+      """)
+  })
+}
+
+test "show gives what's left after a daemon and its children leave root" with scenarios {
+  input = trace([
+    "0 1 1 start /usr/sbin/ntpd permitted=all effective=all inheritable=sys_time bounding=all ambient=sys_time securebits=none uid=0 euid=0 suid=0",
+    "1 1 2 fork 2",
+    "2 1 3 securebits keep_caps",
+    "3 1 4 setuid uid=123 euid=123 suid=123",
+    "4 1 5 fork 3",
+    "5 1 6 capset permitted=sys_time effective=sys_time inheritable=none",
+    "6 2 1 setuid uid=123 euid=123 suid=123",
+  ])
+  with_tool(() => {
+    expect run_command("show -", input) == prints("""
+      process 1 /usr/sbin/ntpd, first seen at 0 (line 1)
+        permitted    sys_time
+        effective    sys_time
+        inheritable  none
+        bounding     all
+        ambient      none
+        securebits   keep_caps
+        uids         123,123,123
+        granted      sys_time by start of /usr/sbin/ntpd in 1 at 0 (line 1)
+
+      process 2 /usr/sbin/ntpd, forked by 1 at 1 (line 2)
+        permitted    none
+        effective    none
+        inheritable  sys_time
+        bounding     all
+        ambient      none
+        securebits   none
+        uids         123,123,123
+
+      process 3 /usr/sbin/ntpd, forked by 1 at 4 (line 5)
+        permitted    all
+        effective    none
+        inheritable  sys_time
+        bounding     all
+        ambient      none
+        securebits   keep_caps
+        uids         123,123,123
+        granted      all by start of /usr/sbin/ntpd in 1 at 0 (line 1)
+      """)
+  })
+}
+
+test "who and grew follow a program that puts root aside and takes it back" with scenarios {
+  input = trace([
+    "0 7 1 start /bin/sh {unprivileged} uid=1000 euid=1000 suid=1000",
+    "1 7 2 exec /usr/bin/sudo uid=1000 euid=0",
+    "2 7 3 setuid uid=1000 euid=1000 suid=0",
+    "3 7 4 setuid uid=1000 euid=0 suid=0",
+    "4 7 5 setuid uid=0 euid=0 suid=0",
+    "5 7 6 setuid uid=0 euid=0 suid=0",
+    "6 7 7 setuid uid=33 euid=33 suid=33",
+    "7 7 8 exec /bin/id uid=33",
+  ])
+  with_tool(() => {
+    expect run_command("who sys_module -", input) == prints("""
+      PID  UIDS         FROM  UNTIL  EFFECTIVE  PROGRAM        GRANTED BY
+      7    1000,0,0     1     2      yes        /usr/bin/sudo  exec of /usr/bin/sudo as root in 7 at 1 (line 2)
+      7    1000,1000,0  2     3      no         /usr/bin/sudo  exec of /usr/bin/sudo as root in 7 at 1 (line 2)
+      7    1000,0,0     3     4      yes        /usr/bin/sudo  exec of /usr/bin/sudo as root in 7 at 1 (line 2)
+      7    0,0,0        4     6      yes        /usr/bin/sudo  exec of /usr/bin/sudo as root in 7 at 1 (line 2)
+      """)
+    expect run_command("grew -", input) == prints("""
+      TIME  PID  LINE  EVENT   PROGRAM        SET        GAINED
+      1     7    2     exec    /usr/bin/sudo  permitted  all
+      1     7    2     exec    /usr/bin/sudo  effective  all
+      3     7    4     setuid  /usr/bin/sudo  effective  all
+      """)
+  })
+}
+
+test "a setuid leaves the sets alone under no_setuid_fixup, or if no id is 0" with scenarios {
+  sets = "permitted=setuid,kill effective=setuid inheritable=kill bounding=all ambient=kill"
+  input = trace([
+    "0 1 1 start /sbin/fixed {sets} securebits=no_setuid_fixup uid=0 euid=0 suid=0",
+    "1 1 2 setuid uid=33 euid=33 suid=33",
+    "0 2 1 start /sbin/helper {sets} securebits=none uid=1000 euid=1000 suid=1000",
+    "1 2 2 setuid uid=2000 euid=2000 suid=4294967294",
+    "0 3 1 start /sbin/agent {unprivileged}",
+    "1 3 2 exec /bin/sh uid=1000",
+  ])
+  with_tool(() => {
+    expect run_command("show -", input) == prints("""
+      process 1 /sbin/fixed, first seen at 0 (line 1)
+        permitted    kill,setuid
+        effective    setuid
+        inheritable  kill
+        bounding     all
+        ambient      kill
+        securebits   no_setuid_fixup
+        uids         33,33,33
+        granted      kill,setuid by start of /sbin/fixed in 1 at 0 (line 1)
+
+      process 2 /sbin/helper, first seen at 0 (line 3)
+        permitted    kill,setuid
+        effective    setuid
+        inheritable  kill
+        bounding     all
+        ambient      kill
+        securebits   none
+        uids         2000,2000,4294967294
+        granted      kill,setuid by start of /sbin/helper in 2 at 0 (line 3)
+
+      process 3 /bin/sh, first seen at 0 (line 5)
+        permitted    none
+        effective    none
+        inheritable  none
+        bounding     all
+        ambient      none
+        securebits   none
+      """)
+  })
+}
+
+test "check lists a setuid that's ignored, missing or tied" with scenarios {
+  input = trace([
+    "0 7 1 start /sbin/daemon {root} uid=0 euid=0 suid=0",
+    "1 7 2 setuid uid=0 euid=33 suid=0",
+    "2 7 3 setuid uid=0 euid=33 suid=33",
+    "3 7 4 setuid uid=44 euid=44 suid=44",
+    "4 7 5 setuid uid=0 euid=0 suid=0",
+    "5 7 6 exec /bin/sh uid=33",
+    "6 7 7 exec /bin/id uid=33",
+    "7 7 8 setuid uid=33 euid=33 suid=33",
+    "7 7/8 1 fork 9",
+  ])
+  with_tool(() => {
+    expect run_command("check -", input) == CommandResult {
+      exit_code: 1,
+      stdout: """
+        line 4: the setuid by 7/7 was ignored, because it needs setuid in the effective set
+        line 6: the exec by 7/7 has uid 33, not 0, so a setuid may be missing
+        line 8: the setuid by 7/7 has the same time as the fork by 7/8 (line 9), so the lower thread id went first
+
+        """,
+    }
+  })
+}
+
+test "a setuid is refused where no start gave the ids, even after an exec" with scenarios {
+  input = trace([
+    "0 1 1 start /sbin/init {root}",
+    "1 1 2 fork 2",
+    "2 2 1 exec /bin/sh uid=0",
+    "3 2 2 setuid uid=33 euid=33 suid=33",
+  ])
+  with_tool(() => {
+    for command in commands {
+      expect run_command(command, input)
+        == refuses("line 4: process 2 has a setuid, but the start at line 1 gives no user ids")
+    }
+  })
+}
+
+test "a setuid can't leave an id unchanged by Linux's number for that" with scenarios {
+  input = trace([
+    "0 1 1 start /sbin/init {root} uid=0 euid=0 suid=0",
+    "1 1 2 setuid uid=4294967295 euid=33 suid=4294967295",
+  ])
+  with_tool(() => {
+    for command in commands {
+      expect run_command(command, input)
+        == refuses(`line 2: "4294967295" isn't a user id from 0 to 4294967294`)
+    }
   })
 }

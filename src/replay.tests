@@ -123,6 +123,26 @@ test "the rules hold at every moment while threads fork and change one process a
   simulate(only: [], () => replay_under_watch(plan))
 }
 
+test "a child's ids are from the same moment as its sets, while other threads call setuid" {
+  lines: List<Str> = [
+    "0 1 1 root uid=0 euid=0 suid=0",
+    "1 1/2 1 fork 10",
+    "1 1/3 1 setuid uid=0 euid=33 suid=0",
+    "1 1/4 1 fork 11",
+    "1 1/5 1 setuid uid=33 euid=33 suid=33",
+    "1 1/6 1 fork 12",
+  ]
+  simulate(only: [], () => {
+    births = replay(plan_of(lines))[1..].map(child => {
+      born = child.steps[0].state.credentials
+      "{born.uids?.text() else "-"} {born.permitted.text()} {born.effective.text()}"
+    })
+
+    expect births == ["0,0,0 all all", "0,33,0 all none", "33,33,33 none none"]
+    replay_under_watch(plan_of(lines))
+  })
+}
+
 // What an event left in its process, and what its child began with if it's a fork.
 data Outcome { own: Credentials, child: Credentials? }
 
