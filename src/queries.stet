@@ -30,6 +30,12 @@ pub spec fn is_held(step: Step, name: SetName, capability: Capability) -> Bool {
 // The steps from `first` to just before `end`. The step at `end`, if there is one, ended the span.
 pub data Span { first: Int, end: Int }
 
+spec fn keeps_ids(steps: [Step], span: Span) -> Bool {
+  0 <= span.first < span.end <= steps.size and every at in span.first..span.end {
+    steps[at].state.credentials.uids == steps[span.first].state.credentials.uids
+  }
+}
+
 // Returns the spans in which the process has the capability in that set. A new one begins at each
 // exec, at each change of ids, and whenever the capability becomes or stops being permitted or
 // effective.
@@ -46,12 +52,17 @@ pub fn holdings(steps: [Step], name: SetName, capability: Capability) -> List<Sp
       and every at in span.first..span.end { is_held(steps[at], name, capability) }
   }
 
+  // So the ids of a span's first step are true of all of it.
+  claim every span in result { keeps_ids(steps, span) }
+
   var spans = List<Span>()
   for at, step in steps {
     invariant every span in spans {
       0 <= span.first < span.end <= at
         and every done in span.first..span.end { is_held(steps[done], name, capability) }
     }
+
+    invariant every span in spans { keeps_ids(steps, span) }
 
     if not holds(step, name, capability) { continue }
     if edit spans.last() is some(open)
