@@ -71,6 +71,21 @@ def one_reused_pid():
     check(lines, 1, {1, 2}, 0)
 
 
+def workers_leave_root():
+    """Every other worker keeps its capabilities. Each puts root aside, and takes it back, first."""
+    workers = range(2, EVENTS // 5)
+    lines = [START + " uid=0 euid=0 suid=0"]
+    for pid in workers:
+        lines.append(f"{pid} 1 {pid} fork {pid}")
+        lines.append(f"{pid}.1 {pid} 1 securebits {'keep_caps' if pid % 2 else 'none'}")
+        lines.append(f"{pid}.2 {pid} 2 setuid uid=0 euid={pid} suid=0")
+        lines.append(f"{pid}.3 {pid} 3 setuid uid=0 euid=0 suid=0")
+        lines.append(f"{pid}.4 {pid} 4 setuid uid={pid} euid={pid} suid={pid}")
+    check(lines, 1 + len(workers), {1, *workers}, len(workers))
+    left = [row.split()[:2] for row in run("who", "sys_module", "--after", str(EVENTS))[1:]]
+    assert left == [["1", "0,0,0"]] + [[f"{pid}", f"{pid},{pid},{pid}"] for pid in workers if pid % 2]
+
+
 def late_gap():
     """One long thread has lost its last event but one, so no command may give an answer."""
     lines = [START] + [f"{turn} 1 {turn} drop ambient none" for turn in range(2, EVENTS + 1)]
@@ -82,5 +97,5 @@ def late_gap():
         assert (done.returncode, done.stdout, done.stderr) == (2, "", f"capreplay: {problem}\n"), done
 
 
-for shape in [busy_runtime, long_ancestry, one_reused_pid, late_gap]:
+for shape in [busy_runtime, long_ancestry, one_reused_pid, workers_leave_root, late_gap]:
     shape()
