@@ -3,6 +3,7 @@ import server/scenarios { CommandResult, run_command, start_command, write_file 
 import ./samples { root, trace }
 
 const host_trace: [u8] = embed "../examples/host.trace"
+const daemon_trace: [u8] = embed "../examples/daemon.trace"
 
 fn with_tool(scene: fn()) {
   scenarios.run(main, autostart: false, files: [("host", host_trace.utf8_lossy())], scene)
@@ -467,5 +468,16 @@ test "a setuid can't leave an id unchanged by Linux's number for that" with scen
       expect run_command(command, input)
         == refuses(`line 2: "4294967295" isn't a user id from 0 to 4294967294`)
     }
+  })
+}
+
+test "who finds README.md's daemon, which left root but kept its capabilities" with scenarios {
+  with_tool(() => {
+    expect run_command("who sys_module -", daemon_trace.utf8_lossy()) == prints("""
+      PID  UIDS         FROM  UNTIL  EFFECTIVE  PROGRAM         GRANTED BY
+      500  0,0,0        0     2.1    yes        /usr/sbin/ntpd  start of /usr/sbin/ntpd in 500 at 0 (line 2)
+      500  123,123,123  2.1   end    no         /usr/sbin/ntpd  start of /usr/sbin/ntpd in 500 at 0 (line 2)
+      501  0,0,0        1     1.1    yes        /usr/sbin/ntpd  start of /usr/sbin/ntpd in 500 at 0 (line 2)
+      """)
   })
 }
