@@ -168,6 +168,8 @@ proof fn child_lacks_too(
   lacking = table.lives[parent].steps[at].state.credentials.bounding
   inherited = table.lives[child].steps[0].state.credentials.bounding
   prove inherited.is_within(lacking)
+
+  // Each of the child's later sets is within the one that it inherited.
   prove every step in table.lives[child].steps {
     not step.state.credentials.bounding.has(capability)
   } by {

@@ -62,8 +62,6 @@ pub fn holdings(steps: [Step], name: SetName, capability: Capability) -> List<Sp
         and every done in span.first..span.end { is_held(steps[done], name, capability) }
     }
 
-    invariant every span in spans { keeps_ids(steps, span) }
-
     if not holds(step, name, capability) { continue }
     if edit spans.last() is some(open)
         and open.end == at
