@@ -26,15 +26,15 @@ None.
 - Events follow Linux's rules. So a drop from the bounding set needs setpcap in the effective set, as does a change to any security bit but `keep_caps`.
 - A drop from the bounding set leaves the other sets alone. A capability that's still inheritable can become permitted again by an exec.
 - An exec clears the ambient set if the file has capabilities, even empty ones, or if it's `setgid` without `no_new_privs`, or if its euid differs from its uid.
-- User ids are known only in a process whose `start` gave all three, and in its descendants. An exec doesn't make them known, and a `setuid` in any other process refuses the trace.
-- In a `start` or a `setuid`, an id is 0 to 4294967294. An exec's may also be 4294967295, and then becomes the process's id like any other.
+- If several processes have a `setuid` with no known ids, the refusal names the first such event of the one that was born first.
+- Unlike a `start`'s or a `setuid`'s, an exec's id may be 4294967295, and then becomes the process's id like any other.
 - A `setuid` needs `setuid` in the effective set, unless each new id is among the process's current three. Otherwise it's ignored, and is a doubt.
 - An allowed `setuid` replaces the ids. Under `no_setuid_fixup`, that's all. Otherwise, in this order:
   1. If some id was 0 and now none is, the ambient set is emptied. So are the permitted and effective sets, unless `keep_caps` is set.
   2. If the effective id was 0 and now isn't, the effective set is emptied, even with `keep_caps`.
   3. If it wasn't 0 and now is, the effective set becomes the permitted set.
 - A `setuid` changes no capability's credit. It's ordered, and ties, like any other change.
-- An exec works out the sets from its own line, whatever the ids were. Where they're known, it makes the real id its uid, and the other two its euid. One that changes the real id is applied, but is a doubt. One that's ignored changes no id, and doesn't raise that doubt.
+- An exec works out the sets from its own line, whatever the ids were. One that changes the real id is a doubt, but is still applied. One that's ignored changes no id, and doesn't raise that doubt.
 - A capability is credited to the latest exec that granted it, as root or by its file, even if the process already had it. One that a fork or the ambient set carried keeps its earlier credit, which may be a `start`.
 - `show --at T` gives the state after every event at T. `who --after T` also lists a process that lost the capability exactly at T, or held it for no measurable time.
 - `show` has a line `uids` where they're known. `who` has a column `UIDS` if any `start` in the trace gives ids, even one that has no row, with `-` where they aren't known.

@@ -75,14 +75,14 @@ These proofs begin at the events that were read from the trace, and end at each 
 - An exec keeps every ambient capability, and makes it effective, unless its file has capabilities, its euid differs from its uid, or it's `setgid` without `no_new_privs`.
 - A `setuid` that gives up a process's last id of 0 leaves nothing permitted, effective or ambient, unless `keep_caps` or `no_setuid_fixup` is set. No other `setuid` changes the permitted set.
 - A `setuid` is allowed just if `setuid` is effective or each new id is among the process's three. It leaves the inheritable and bounding sets and the security bits alone, adds nothing to the ambient set, and makes nothing newly effective unless its effective id is 0. The rest of what it does to the effective and ambient sets is only tested.
-- An allowed `setuid` sets the ids to its own, an exec sets known ids as above, and no other event changes them. That a `setuid` where they aren't known refuses the trace is only tested.
+- An allowed `setuid` sets the ids to its own, an allowed exec sets known ids as above, and no other event changes them. That a `setuid` where they aren't known refuses the trace is only tested.
 - Each step of a history has just the sets, security bits and ids that its event's rule gives, from the step before. A refused event, a fork and an exit change nothing. That those rules are Linux's is only tested.
 - A drop from the bounding set removes just what it names if setpcap is effective, and is refused otherwise. What it removed never returns to the bounding set of that process, of a child that it forks later, or of that child's descendants.
 - Each fork begins a child with the pid that it names. The child has all five sets, the security bits and the user ids of its parent, as they stood just before the fork.
 - Each event goes to the process that had its pid at that time, and is applied in the order that's given above, and never twice. That none is left unapplied is checked on every run, before any answer is printed.
 - A trace is refused if it has a gap or a repeat in a thread's numbers, a thread whose time runs backward, an event outside its process's life, or a start or fork of a pid that hasn't exited at an earlier time. That a good trace is accepted, and that processes which fork each other are refused, are only tested.
 - Each permitted capability is credited to exactly one start or exec. That it's the right one is only tested.
-- The stretches that `who` finds for a process cover just the steps at which it had the capability, and its ids never change within one. What `grew` finds at a step is just what that step added. Where else one stretch ends and the next begins, applying `--after`, and printing the rows are only tested.
+- The stretches that `who` finds for a process cover just the steps at which it had the capability, and the process's ids never change within a stretch. What `grew` finds at a step is just what that step added. Where else one stretch ends and the next begins, applying `--after`, and printing the rows are only tested.
 
 Two more are about the command as a whole.
 - No command prints an answer unless at least one event was read from the trace.
