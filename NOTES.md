@@ -1,13 +1,13 @@
 # Notes
 
 ## Open questions
-None.
+- Should a capset's `bounding=` ever add to the bounding set? The ticket says that it replaces the set, given `setpcap`. But SPEC.md says that a drop is never undone (rule 4), and Linux has no way to add. So for now such a capset is ignored whole, and is a doubt. That goes for a capability that the `start` lacked too, since it was dropped before the recording began.
 
 ## Rules that must always hold
 1. A forked child starts with exactly its parent's five sets, security bits and user ids as they stood at one moment, never a mix of before and after a change.
 2. No exec, or any other event, leaves an ambient capability outside the permitted or the inheritable set, or an effective one outside the permitted set.
 3. A capset never adds to the permitted set. Only an exec does.
-4. A drop from the bounding set is never undone, in the process or in a child that it forks later.
+4. A drop from the bounding set, by a `drop` or a `capset`, is never undone, in the process or in a child that it forks later. No event adds to that set.
 5. However the threads are scheduled, the answers are those of applying every event once, one at a time, in the order that the trace recorded.
 6. Nobody who held a capability is left out of an answer, and no step where a set grew is.
 7. A trace with a gap in a thread's numbers, or an impossible order, is refused and never half replayed. Events that are lost from the end of a thread leave no gap, so they can't be noticed.
@@ -15,6 +15,7 @@ None.
 9. An answer about a trace with doubts never exits with 0 unless its warning was written.
 10. A `setuid` that gives up a process's last id of 0 leaves nothing permitted, effective or ambient, unless `keep_caps` or `no_setuid_fixup` is set. No other `setuid` changes the permitted set.
 11. If no `start` in a trace gives ids, no answer shows any, and no exec raises a doubt about them.
+12. A `capset` takes effect whole or not at all, so no answer and no child has some of its sets without the others.
 
 ## Other rules
 - A process's threads share its sets, security bits and user ids, so a change by one thread is a change for all.
@@ -25,6 +26,8 @@ None.
 - "Could load kernel modules" means having `sys_module` in the permitted set, since a process can make that effective whenever it likes.
 - Events follow Linux's rules. So a drop from the bounding set needs setpcap in the effective set, as does a change to any security bit but `keep_caps`.
 - A drop from the bounding set leaves the other sets alone. A capability that's still inheritable can become permitted again by an exec.
+- A `capset` may have `bounding=SET`, which replaces the bounding set in the same step. The whole line is judged by the sets from just before it, and its other sets needn't lie within the new bounding set. Changing that set needs setpcap in the effective set, and repeating it needs nothing.
+- For an ignored `capset`, `check` gives a reason about its other three sets if there is one, then that its `bounding=` needs setpcap, and last that it adds to the bounding set.
 - An exec clears the ambient set if the file has capabilities, even empty ones, or if it's `setgid` without `no_new_privs`, or if its euid differs from its uid.
 - If several processes have a `setuid` with no known ids, the refusal names the first such event of the one that was born first.
 - Unlike a `start`'s or a `setuid`'s, an exec's id may be 4294967295, and then becomes the process's id like any other.
@@ -34,7 +37,7 @@ None.
   2. If the effective id was 0 and now isn't, the effective set is emptied, even with `keep_caps`.
   3. If it wasn't 0 and now is, the effective set becomes the permitted set.
 - A `setuid` changes no capability's credit. It's ordered, and ties, like any other change.
-- An exec works out the sets from its own line, whatever the ids were. One that changes the real id is a doubt, but is still applied. One that's ignored changes no id, and doesn't raise that doubt.
+- An exec works out the sets from its own line, whatever the ids were. With no `euid=`, its euid is its uid, and that raises no doubt. One that changes the real id is a doubt, but is still applied. One that's ignored changes no id, and doesn't raise that doubt.
 - A capability is credited to the latest exec that granted it, as root or by its file, even if the process already had it. One that a fork or the ambient set carried keeps its earlier credit, which may be a `start`.
 - `show --at T` gives the state after every event at T. `who --after T` also lists a process that lost the capability exactly at T, or held it for no measurable time.
 - `show` has a line `uids` where they're known. `who` has a column `UIDS` if any `start` in the trace gives ids, even one that has no row, with `-` where they aren't known.
