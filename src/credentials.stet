@@ -43,7 +43,12 @@ pub fn Credentials.set(self, name: SetName) -> CapSet {
   }
 }
 
-pub data Capset { permitted: CapSet, effective: CapSet, inheritable: CapSet }
+pub data Capset {
+  permitted: CapSet,
+  effective: CapSet,
+  inheritable: CapSet,
+  bounding: CapSet? = none,  // If it's left out, the bounding set stays as it is.
+}
 
 pub data FileCaps { permitted: CapSet, inheritable: CapSet, is_effective: Bool }
 
@@ -68,6 +73,7 @@ pub type Change =
 // Why the kernel would have refused a change.
 pub table Refusal         | reason: Str {
   adds_permitted          | "it adds to the permitted set"
+  adds_bounding           | "it adds to the bounding set"
   effective_not_permitted | "it makes a capability effective that isn't permitted"
   inheritable_not_bounded | "it makes a capability inheritable that isn't in the bounding set"
   needs_setpcap           | "it needs setpcap in the effective set"
@@ -180,7 +186,7 @@ fn Credentials.need_setpcap(self) {
 }
 
 fn Credentials.after_capset(self, wanted: Capset) -> Credentials {
-  Capset { permitted, effective, inheritable } = wanted
+  Capset { permitted, effective, inheritable, .. } = wanted
   if not permitted.is_within(@permitted) { fail Refusal.adds_permitted }
   if not effective.is_within(permitted) { fail Refusal.effective_not_permitted }
 
@@ -188,8 +194,14 @@ fn Credentials.after_capset(self, wanted: Capset) -> Credentials {
   if not newly_inheritable.is_within(@bounding) { fail Refusal.inheritable_not_bounded }
   if not newly_inheritable.is_within(@permitted) { @need_setpcap() }
 
+  bounding = wanted.bounding else @bounding
+  if bounding != @bounding { @need_setpcap() }
+
+  // Not even setpcap can undo a drop.
+  if not bounding.is_within(@bounding) { fail Refusal.adds_bounding }
+
   ambient = @ambient.intersection(permitted).intersection(inheritable)
-  Credentials { ..self, permitted, effective, inheritable, ambient }
+  Credentials { ..self, permitted, effective, inheritable, bounding, ambient }
 }
 
 fn Credentials.after_raise(self, raised: CapSet) -> Credentials {

@@ -189,6 +189,7 @@ fn parse_capset(words: [Text]) -> Capset {
     permitted: parse_set(fields.required("permitted")),
     effective: parse_set(fields.required("effective")),
     inheritable: parse_set(fields.required("inheritable")),
+    bounding: fields.optional("bounding").map(set => parse_set(set)),
   }
 
   fields.finish()

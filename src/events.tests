@@ -44,6 +44,29 @@ test "each kind of event is read" {
     and credentials == Credentials.of(all_caps, kill, kill.union(bpf), no_caps, bpf, noroot)
 }
 
+test "a capset's bounding set may stand anywhere among its fields" {
+  var fields: List<Text> = ["permitted=all", "effective=all", "inheritable=all"]
+  fields.insert(each(0..4), "bounding=none")
+  expect action_of("capset {fields.join(" ")}") == :change(:capset(Capset {
+    permitted: all_caps,
+    effective: all_caps,
+    inheritable: all_caps,
+    bounding: no_caps,
+  }))
+}
+
+test "a capset's bounding set can't be bad, repeated or alone" {
+  (fields, problem) = each(
+    ("bounding=fly", `"fly" isn't a set of capabilities`),
+    ("bounding=", `"" isn't a set of capabilities`),
+    ("bounding", `"bounding" is unknown or repeated`),
+    ("bounding=all bounding=all", `"bounding=all" is unknown or repeated`),
+  )
+  expect problem_with("1 1 1 capset permitted=all effective=all inheritable=none {fields}")
+    == problem
+  expect problem_with("1 1 1 capset bounding=all") == "permitted= is missing"
+}
+
 test "a file with empty sets still has capabilities" {
   field = each("file_permitted=none", "file_inheritable=none")
   expect action_of("exec /x uid=7 {field}") is :change(:exec(exec))
@@ -61,6 +84,7 @@ const places_for_a_set: List<Text> = [
   "capset permitted=SET effective=none inheritable=none",
   "capset permitted=all effective=SET inheritable=none",
   "capset permitted=all effective=all inheritable=SET",
+  "capset permitted=all effective=all inheritable=all bounding=SET",
   "drop bounding SET",
   "drop ambient SET",
   "raise ambient SET",

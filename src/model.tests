@@ -10,6 +10,24 @@ pub type Caps = Set<Capability>
 // Generated events use just these capabilities, so that they often name the same one.
 pub data Pick { setuid: Bool, setpcap: Bool, net_raw: Bool, sys_module: Bool }
 
+pub fn Pick.of(caps: Caps) -> Pick {
+  Pick {
+    setuid: caps.has(:setuid),
+    setpcap: caps.has(:setpcap),
+    net_raw: caps.has(:net_raw),
+    sys_module: caps.has(:sys_module),
+  }
+}
+
+pub fn Pick.every_one() -> List<Pick> {
+  List.filled_by(16, bits => Pick {
+    setuid: (bits & 1) != 0,
+    setpcap: (bits & 2) != 0,
+    net_raw: (bits & 4) != 0,
+    sys_module: (bits & 8) != 0,
+  })
+}
+
 pub fn Pick.caps(self) -> Caps {
   var caps = Set<Capability>()
   if @setuid { caps.add(:setuid) }
@@ -122,7 +140,7 @@ fn Launch.real(self) -> Exec {
 
 pub type Request =
   | exec(Launch)
-  | capset(permitted: Pick, effective: Pick, inheritable: Pick)
+  | capset(permitted: Pick, effective: Pick, inheritable: Pick, bounding: Pick?)
   | drop_bounding(Pick)
   | drop_ambient(Pick)
   | raise_ambient(Pick)
@@ -132,10 +150,11 @@ pub type Request =
 pub fn Request.real(self) -> Change {
   match self {
     :exec(launch) => :exec(launch.real())
-    :capset(permitted, effective, inheritable) => :capset(Capset {
+    :capset(permitted, effective, inheritable, bounding) => :capset(Capset {
       permitted: permitted.real(),
       effective: effective.real(),
       inheritable: inheritable.real(),
+      bounding: bounding.map(pick => pick.real()),
     })
     :drop_bounding(pick) => :drop_bounding(pick.real())
     :drop_ambient(pick) => :drop_ambient(pick.real())
@@ -159,7 +178,7 @@ pub fn Model.after(self, request: Request) -> Model? {
   match request {
     :exec(launch) => return @after_exec(launch)
     :setuid(users) => return @after_setuid(users)
-    :capset(permitted, effective, inheritable) => {
+    :capset(permitted, effective, inheritable, bounding) => {
       next.permitted = permitted.caps()
       next.effective = effective.caps()
       next.inheritable = inheritable.caps()
@@ -171,6 +190,14 @@ pub fn Model.after(self, request: Request) -> Model? {
       if not @permitted.has_all(next.permitted) { return none }
       if not next.permitted.has_all(next.effective) { return none }
       next.ambient = @ambient.intersection(next.permitted).intersection(next.inheritable)
+
+      // Linux has no such call. It's a drop of all the rest, and nothing that's gone comes back.
+      if bounding is some(kept) {
+        if kept.caps().any(cap => not @bounding.has(cap)) { return none }
+        dropped = @bounding.difference(kept.caps())
+        if dropped.size > 0 and not has_setpcap { return none }
+        next.bounding = @bounding.difference(dropped)
+      }
     }
     :drop_bounding(pick) => {
       if not has_setpcap { return none }

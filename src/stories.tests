@@ -143,8 +143,9 @@ fn Record.action(self) -> Text {
 
       text
     }
-    :ask(:capset(permitted, effective, inheritable)) =>
+    :ask(:capset(permitted, effective, inheritable, bounding)) =>
       "capset {three_sets(permitted.caps(), effective.caps(), inheritable.caps())}"
+        + (bounding.map(pick => " bounding={names(pick.caps())}") else "")
     :ask(:drop_bounding(pick)) => "drop bounding {names(pick.caps())}"
     :ask(:drop_ambient(pick)) => "drop ambient {names(pick.caps())}"
     :ask(:raise_ambient(pick)) => "raise ambient {names(pick.caps())}"
