@@ -481,3 +481,164 @@ test "who finds README.md's daemon, which left root but kept its capabilities" w
       """)
   })
 }
+
+const runc = "0 7 1 start /usr/bin/runc {root}"
+
+test "show gives the bounding set that a capset left" with scenarios {
+  input = trace([
+    runc,
+    "1 7 2 capset permitted=chown,kill effective=kill inheritable=none bounding=chown,kill",
+  ])
+  with_tool(() => {
+    expect run_command("show -", input) == prints("""
+      process 7 /usr/bin/runc, first seen at 0 (line 1)
+        permitted    chown,kill
+        effective    kill
+        inheritable  none
+        bounding     chown,kill
+        ambient      none
+        securebits   none
+        granted      chown,kill by start of /usr/bin/runc in 7 at 0 (line 1)
+      """)
+  })
+}
+
+test "a capset's bounding set reaches later forks, and not earlier ones" with scenarios {
+  input = trace([
+    runc,
+    "1 7 2 fork 8",
+    "2 7 3 capset bounding=0xa80425fb permitted=0xa80425fb effective=0xa80425fb inheritable=none",
+    "3 7 4 fork 9",
+    "4 8 1 exec /bin/early uid=0",
+    "4 9 1 exec /bin/late uid=0",
+  ])
+  with_tool(() => {
+    expect run_command("who sys_module - --set bounding", input) == prints("""
+      PID  FROM  UNTIL  EFFECTIVE  PROGRAM        GRANTED BY
+      7    0     2      yes        /usr/bin/runc  start of /usr/bin/runc in 7 at 0 (line 1)
+      8    1     4      yes        /usr/bin/runc  start of /usr/bin/runc in 7 at 0 (line 1)
+      8    4     end    yes        /bin/early     exec of /bin/early as root in 8 at 4 (line 5)
+      """)
+  })
+}
+
+test "an exec goes by a capset's bounding set, and by what it made inheritable" with scenarios {
+  input = trace([
+    runc,
+    "1 7 2 capset permitted=kill effective=kill inheritable=net_raw bounding=chown",
+    "2 7 3 exec /app uid=0",
+  ])
+  with_tool(() => {
+    expect run_command("grew -", input) == prints("""
+      TIME  PID  LINE  EVENT   PROGRAM        SET          GAINED
+      1     7    2     capset  /usr/bin/runc  inheritable  net_raw
+      2     7    3     exec    /app           permitted    chown,net_raw
+      2     7    3     exec    /app           effective    chown,net_raw
+      """)
+  })
+}
+
+test "a capset needs setpcap to change the bounding set, but not to repeat it" with scenarios {
+  input = trace([
+    runc,
+    "1 7 2 capset permitted=chown,kill,setpcap effective=kill inheritable=none bounding=chown,kill",
+    "2 7 3 capset permitted=kill effective=kill inheritable=none bounding=kill",
+    "3 7 4 capset permitted=chown,kill effective=none inheritable=none bounding=kill,chown",
+    "4 7 5 capset permitted=all effective=none inheritable=none bounding=none",
+  ])
+  with_tool(() => {
+    expect run_command("check -", input) == CommandResult {
+      exit_code: 1,
+      stdout: """
+        line 3: the capset by 7/7 was ignored, because it needs setpcap in the effective set
+        line 5: the capset by 7/7 was ignored, because it adds to the permitted set
+
+        """,
+    }
+
+    expect run_command("show -", input) == CommandResult {
+      stdout: """
+        process 7 /usr/bin/runc, first seen at 0 (line 1)
+          permitted    chown,kill
+          effective    none
+          inheritable  none
+          bounding     chown,kill
+          ambient      none
+          securebits   none
+          granted      chown,kill by start of /usr/bin/runc in 7 at 0 (line 1)
+
+        """,
+      stderr: "capreplay: warning: check lists 2 doubts about this trace\n",
+    }
+  })
+}
+
+test "a capset that's ignored for another set leaves the bounding set too" with scenarios {
+  input =
+    trace([runc, "1 7 2 capset permitted=kill effective=chown inheritable=none bounding=kill"])
+  with_tool(() => {
+    expect run_command("show -", input) == CommandResult {
+      stdout: """
+        process 7 /usr/bin/runc, first seen at 0 (line 1)
+          permitted    all
+          effective    all
+          inheritable  none
+          bounding     all
+          ambient      none
+          securebits   none
+          granted      all by start of /usr/bin/runc in 7 at 0 (line 1)
+
+        """,
+      stderr: "capreplay: warning: check lists 1 doubt about this trace\n",
+    }
+  })
+}
+
+test "a capset can't undo a drop, in the process or in its child" with scenarios {
+  drop = each(
+    "drop bounding sys_module",
+    "capset permitted=all effective=all inheritable=none bounding=all,-sys_module",
+  )
+  undo = "capset permitted=kill effective=kill inheritable=none bounding=kill,sys_module"
+  before: List<Str> = [runc, "1 7 2 {drop}", "2 7 3 fork 8"]
+  input = trace(before) + trace(["3 7 4 {undo}", "3 8 1 {undo}"])
+  with_tool(() => {
+    expect run_command("check -", input) == CommandResult {
+      exit_code: 1,
+      stdout: """
+        line 4: the capset by 7/7 was ignored, because it adds to the bounding set
+        line 5: the capset by 8/8 was ignored, because it adds to the bounding set
+
+        """,
+    }
+
+    expect run_command("show -", input) == CommandResult {
+      stdout: run_command("show -", trace(before)).stdout,
+      stderr: "capreplay: warning: check lists 2 doubts about this trace\n",
+    }
+  })
+}
+
+test "a capset's bad bounding set refuses the trace" with scenarios {
+  input = trace([
+    runc,
+    "1 7 2 capset permitted=kill effective=kill inheritable=none bounding=-sys_module",
+  ])
+  with_tool(() => {
+    for command in commands {
+      expect run_command(command, input)
+        == refuses(`line 2: "-sys_module" isn't a set of capabilities`)
+    }
+  })
+}
+
+test "an exec with no euid gives up an euid of 0, and raises no doubt" with scenarios {
+  start = "0 7 1 start /usr/bin/sudo {root} uid=1000 euid=0 suid=0"
+  left_out = trace([start, "1 7 2 exec /bin/sh uid=1000"])
+  written = trace([start, "1 7 2 exec /bin/sh uid=1000 euid=0"])
+  with_tool(() => {
+    expect run_command("check -", left_out) == CommandResult {}
+    expect run_command("who sys_module - --after 2", left_out) == CommandResult {}
+    expect run_command("who sys_module - --after 2", written).stdout.contains("\n7    1000,0,0  1 ")
+  })
+}

@@ -143,6 +143,35 @@ test "a child's ids are from the same moment as its sets, while other threads ca
   })
 }
 
+test "a child has all of a capset's sets or none, while other threads fork" {
+  lines: List<Str> = [
+    "0 1 1 root",
+    "1 1/2 1 fork 10",
+    "1 1/3 1 capset permitted=kill,setpcap effective=setpcap inheritable=bpf bounding=chown,kill",
+    "1 1/4 1 fork 11",
+    "1 1/5 1 capset permitted=none effective=none inheritable=none bounding=bpf",
+    "1 1/6 1 fork 12",
+    "1 1/7 1 capset permitted=kill effective=none inheritable=none bounding=chown",
+    "1 1/8 1 fork 13",
+  ]
+  simulate(only: [], () => {
+    births = replay(plan_of(lines))[1..].map(child => {
+      born = child.steps[0].state.credentials
+      [born.permitted, born.effective, born.inheritable, born.bounding]
+        .map(set => set.text())
+        .join(" ")
+    })
+
+    expect births == [
+      "all all none all",
+      "kill,setpcap setpcap bpf chown,kill",
+      "kill,setpcap setpcap bpf chown,kill",
+      "kill none none chown",
+    ]
+    replay_under_watch(plan_of(lines))
+  })
+}
+
 // What an event left in its process, and what its child began with if it's a fork.
 data Outcome { own: Credentials, child: Credentials? }
 
