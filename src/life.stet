@@ -174,24 +174,30 @@ pub fn Life.apply(edit self, event: Frozen<Event>) {
   @steps.push(step)
 }
 
-// Whether that step is a drop of the capability from the bounding set, which had to take effect.
+// Whether that step is a drop of the capability from the bounding set, which had to take effect, or
+// a capset that was allowed and left it out of that set.
 pub spec fn Life.drops(self, at: Int, capability: Capability) -> Bool {
-  0 < at < @steps.size
-    and @steps[at].event.action is :change(:drop_bounding(dropped))
-    and dropped.has(capability)
-    and (@steps[at].refusal is none or @steps[at - 1].state.credentials.effective.has(:setpcap))
+  0 < at < @steps.size and match @steps[at].event.action {
+    :change(:drop_bounding(dropped)) => dropped.has(capability)
+      and (@steps[at].refusal is none or @steps[at - 1].state.credentials.effective.has(:setpcap))
+    :change(:capset(wanted)) =>
+      wanted.bounding is some(kept) and not kept.has(capability) and @steps[at].refusal is none
+    else => false
+  }
 }
 
 pub proof fn drop_stays_dropped(life: Life, at: Int, later: Int, capability: Capability) {
   require life.drops(at, capability) and at <= later < life.steps.size
   claim not life.steps[later].state.credentials.bounding.has(capability)
 
-  :change(:drop_bounding(dropped)) = life.steps[at].event.action else return
   before = life.steps[at - 1].state.credentials.bounding
   after = life.steps[at].state.credentials.bounding
 
-  // The step follows the rule for a drop, and each later set is within this one.
-  prove after == before.without(dropped)
-  operations_match_membership(before, dropped, capability)
+  // The step follows its event's rule, and each later set is within this one.
+  if life.steps[at].event.action is :change(:drop_bounding(dropped)) {
+    prove after == before.without(dropped)
+    operations_match_membership(before, dropped, capability)
+  }
+
   operations_match_membership(life.steps[later].state.credentials.bounding, after, capability)
 }
