@@ -86,6 +86,22 @@ def workers_leave_root():
     assert left == [["1", "0,0,0"]] + [[f"{pid}", f"{pid},{pid},{pid}"] for pid in workers if pid % 2]
 
 
+def containers_get_bounds():
+    """Each child gives all four sets in one capset, and every other one keeps sys_module."""
+    children = range(2, EVENTS // 3)
+    lines = [START]
+    for pid in children:
+        bounding = "kill,sys_module" if pid % 2 else "kill"
+        lines.append(f"{pid} 1 {pid} fork {pid}")
+        lines.append(f"{pid}.1 {pid} 1 capset permitted=kill effective=kill inheritable=none"
+                     f" bounding={bounding}")
+        lines.append(f"{pid}.2 {pid} 2 exec /app uid=0")
+    keepers = [pid for pid in children if pid % 2]
+    check(lines, 1 + len(children), {1, *children}, 2 * len(keepers))
+    left = run("who", "sys_module", "--set", "bounding", "--after", str(EVENTS))[1:]
+    assert [int(row.split()[0]) for row in left] == [1, *keepers]
+
+
 def late_gap():
     """One long thread has lost its last event but one, so no command may give an answer."""
     lines = [START] + [f"{turn} 1 {turn} drop ambient none" for turn in range(2, EVENTS + 1)]
@@ -97,5 +113,6 @@ def late_gap():
         assert (done.returncode, done.stdout, done.stderr) == (2, "", f"capreplay: {problem}\n"), done
 
 
-for shape in [busy_runtime, long_ancestry, one_reused_pid, workers_leave_root, late_gap]:
+for shape in [busy_runtime, long_ancestry, one_reused_pid, workers_leave_root,
+              containers_get_bounds, late_gap]:
     shape()
