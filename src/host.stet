@@ -172,7 +172,5 @@ proof fn child_lacks_too(
   // Each of the child's later sets is within the one that it inherited.
   prove every step in table.lives[child].steps {
     not step.state.credentials.bounding.has(capability)
-  } by {
-    operations_match_membership(step.state.credentials.bounding, inherited, capability)
   }
 }
