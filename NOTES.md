@@ -26,7 +26,6 @@
 - "Could load kernel modules" means having `sys_module` in the permitted set, since a process can make that effective whenever it likes.
 - Events follow Linux's rules. So a drop from the bounding set needs setpcap in the effective set, as does a change to any security bit but `keep_caps`.
 - A drop from the bounding set leaves the other sets alone. A capability that's still inheritable can become permitted again by an exec.
-- A `capset` may have `bounding=SET`, which replaces the bounding set in the same step. The whole line is judged by the sets from just before it, and its other sets needn't lie within the new bounding set. Changing that set needs setpcap in the effective set, and repeating it needs nothing.
 - For an ignored `capset`, `check` gives a reason about its other three sets if there is one, then that its `bounding=` needs setpcap, and last that it adds to the bounding set.
 - An exec clears the ambient set if the file has capabilities, even empty ones, or if it's `setgid` without `no_new_privs`, or if its euid differs from its uid.
 - If several processes have a `setuid` with no known ids, the refusal names the first such event of the one that was born first.
@@ -37,7 +36,7 @@
   2. If the effective id was 0 and now isn't, the effective set is emptied, even with `keep_caps`.
   3. If it wasn't 0 and now is, the effective set becomes the permitted set.
 - A `setuid` changes no capability's credit. It's ordered, and ties, like any other change.
-- An exec works out the sets from its own line, whatever the ids were. With no `euid=`, its euid is its uid, and that raises no doubt. One that changes the real id is a doubt, but is still applied. One that's ignored changes no id, and doesn't raise that doubt.
+- An exec works out the sets from its own line, whatever the ids were. One that changes the real id is a doubt, but is still applied. One that's ignored changes no id, and doesn't raise that doubt.
 - A capability is credited to the latest exec that granted it, as root or by its file, even if the process already had it. One that a fork or the ambient set carried keeps its earlier credit, which may be a `start`.
 - `show --at T` gives the state after every event at T. `who --after T` also lists a process that lost the capability exactly at T, or held it for no measurable time.
 - `show` has a line `uids` where they're known. `who` has a column `UIDS` if any `start` in the trace gives ids, even one that has no row, with `-` where they aren't known.

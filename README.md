@@ -30,13 +30,21 @@ Each line is `TIME PID[/TID] SEQUENCE EVENT`, as in [examples/host.trace](exampl
 | `start PROGRAM permitted=SET effective=SET inheritable=SET bounding=SET ambient=SET securebits=BITS` | A process that was running before the recording began. It may also have `uid=N euid=N suid=N`, all three or none. |
 | `fork PID` | A new process. A new thread needs no event. |
 | `exec PROGRAM uid=N` | It may also have `euid=N`, `setgid` and `no_new_privs`, and the file's capabilities: `file_permitted=SET`, `file_inheritable=SET` and `file_effective`. The euid is the one after any setuid bit, and is the uid if it's left out. `setgid` means that the file's setgid bit names another group. Linux ignores both bits under `no_new_privs`, so there the euid is the one from before. Mark every exec that runs under `no_new_privs`, and not just the first. |
-| `capset permitted=SET effective=SET inheritable=SET` | Replaces those three sets. |
+| `capset permitted=SET effective=SET inheritable=SET` | Replaces those three sets. It may also have `bounding=SET`, which replaces the bounding set in the same step. |
 | `drop bounding SET`, `drop ambient SET`, `raise ambient SET` | Removes or adds those capabilities. |
 | `securebits BITS` | Replaces the security bits. |
 | `setuid uid=N euid=N suid=N` | The real, effective and saved user ids, after any call that sets them. |
 | `exit` | The whole process ends. Its pid may be used again at a later time. |
 
 A SET is `none`, `all`, a list such as `chown,CAP_KILL` or `all,-sys_module`, or a mask such as `0xa80425fb`. A list is read from left to right. If it begins with a removal, as `-sys_module` does, the trace is refused. BITS is `none`, or a list of `noroot`, `no_setuid_fixup`, `keep_caps` and `no_cap_ambient_raise`, and of those names with `_locked`.
+
+A `capset` takes effect whole or not at all, and is judged by the sets from just before it. So the same line may give up `setpcap`, and its other sets needn't lie within its new bounding set:
+
+    1 7 2 capset permitted=chown,kill effective=kill inheritable=none bounding=chown,kill
+
+A `bounding=` that changes the set needs `setpcap` in the effective set, and one that only repeats it needs nothing. It can never add to the set, since a drop can't be undone. A `capset` that breaks either rule is ignored, and `check` lists it. So if a container's configuration lists a capability that's already gone from the bounding set, a recorder has to leave that one out.
+
+**Leaving out an euid of 0 can hide a holder.** An exec with no `euid=` takes its uid as its euid, whatever the ids were, and raises no doubt for that. If a process whose effective id is 0 runs `exec /bin/sh uid=1000`, `who` leaves the shell out, though on Linux it has root's capabilities. So a recorder has to write `euid=` whenever it differs from the uid.
 
 Whoever is under review chooses the programs' names, so a recorder has to escape them, or a name could forge fields or whole lines. In a PROGRAM, write a space as `%20`, a tab as `%09`, a newline as `%0A` and `%` as `%25`, and never leave it empty.
 
@@ -72,12 +80,13 @@ Ids are written real, effective, saved. A row with no 0 among them is a holder t
 These proofs begin at the events that were read from the trace, and end at each process's history and what `who` and `grew` find in it. They hold however the threads are scheduled.
 - In every state that the tool holds, the effective set is within the permitted set, and the ambient set is within both the permitted and the inheritable set. That includes the state after any exec.
 - A capset never adds to a process's permitted set, and nor does any other event but an exec. An exec adds only what's in the bounding or the inheritable set, and nothing if it's marked `no_new_privs`.
+- An allowed capset gives every set that it names, and changes nothing else but to cut the ambient set down to fit. It's allowed just if its first three sets meet their rules by the sets from before it, and any `bounding=` either repeats the bounding set or, with setpcap effective, only removes from it. Which reason `check` gives is only tested.
 - An exec keeps every ambient capability, and makes it effective, unless its file has capabilities, its euid differs from its uid, or it's `setgid` without `no_new_privs`.
 - A `setuid` that gives up a process's last id of 0 leaves nothing permitted, effective or ambient, unless `keep_caps` or `no_setuid_fixup` is set. No other `setuid` changes the permitted set.
 - A `setuid` is allowed just if `setuid` is effective or each new id is among the process's three. It leaves the inheritable and bounding sets and the security bits alone, adds nothing to the ambient set, and makes nothing newly effective unless its effective id is 0. The rest of what it does to the effective and ambient sets is only tested.
 - An allowed `setuid` sets the ids to its own, an allowed exec sets known ids as above, and no other event changes them. That a `setuid` where they aren't known refuses the trace is only tested.
 - Each step of a history has just the sets, security bits and ids that its event's rule gives, from the step before. A refused event, a fork and an exit change nothing. That those rules are Linux's is only tested.
-- A drop from the bounding set removes just what it names if setpcap is effective, and is refused otherwise. What it removed never returns to the bounding set of that process, of a child that it forks later, or of that child's descendants.
+- A drop from the bounding set removes just what it names if setpcap is effective, and is refused otherwise. No event adds to the bounding set, or changes it without setpcap. What a drop or a capset removed never returns to the bounding set of that process, of a child that it forks later, or of that child's descendants.
 - Each fork begins a child with the pid that it names. The child has all five sets, the security bits and the user ids of its parent, as they stood just before the fork.
 - Each event goes to the process that had its pid at that time, and is applied in the order that's given above, and never twice. That none is left unapplied is checked on every run, before any answer is printed.
 - A trace is refused if it has a gap or a repeat in a thread's numbers, a thread whose time runs backward, an event outside its process's life, or a start or fork of a pid that hasn't exited at an earlier time. That a good trace is accepted, and that processes which fork each other are refused, are only tested.
@@ -89,7 +98,7 @@ Two more are about the command as a whole.
 - If doubts are found in a trace, no command exits with 0 unless a write to standard error succeeded. Finding the doubts, what the warning says, and that a lost one still gives the answer and exit code 3, are only tested.
 
 ## What's only tested
-- Each event's exact result, and which exec gets the credit, are compared with a model of capabilities(7) on generated traces. Those use four capabilities, three users, and times as little as a nanosecond apart. Every `setuid` among those users is also tried, from generated sets. No test uses a running kernel. The rules were compared with one by hand, but only for a single thread with uid 0, and not those for `setuid`.
+- Each event's exact result, and which exec gets the credit, are compared with a model of capabilities(7) on generated traces. Those use four capabilities, three users, and times as little as a nanosecond apart. Every `setuid` among those users is also tried, from generated sets, and so is every `bounding=` of those capabilities. No test uses a running kernel. The rules were compared with one by hand, but only for a single thread with uid 0, and not those for `setuid` or a capset's `bounding=`.
 - What `show`, `who`, `grew` and `check` print is compared with that model too, with `--at` and `--after` on either side of every event. The reason that `check` gives for a refusal is tested by examples.
 - A second model says which traces are possible. The tool has to refuse just the others, among generated traces with an event lost, repeated or altered, and among all traces of up to four starts, forks and exits over two pids and three times.
 - That a replay finishes is only tested. Simulated replays, in many orders of their threads, also check the subset rules at every moment, that no fork is ever seen half done, and that the results match a sequential order of the trace.
