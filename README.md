@@ -17,7 +17,7 @@ Build it with `stet build`, which writes tmp/main. Who could load kernel modules
 | `grew TRACE` | Every step where a set grew. |
 | `check TRACE` | Events that Linux would have refused, which the replay ignores; each exec that changes the real user id, which suggests a missing `setuid`; and each time at which a change ties with another thread's event in its process. The other commands warn if there are any. |
 
-A TRACE of `-` is standard input. The exit code is 1 if `check` found something, 2 for a wrong command line or a trace that can't be replayed, and 3 if output was lost. That includes a warning that couldn't be written, though the answer is still printed. A million events take up to 8 seconds and 2 GB.
+A TRACE of `-` is standard input. The exit code is 1 if `check` found something, 2 for a wrong command line or a trace that can't be replayed, and 3 if output was lost. That includes a warning that couldn't be written, though the answer is still printed. A million events take up to 8 seconds, and about 2 GB at most unless the answer is very long. `show` took 3 GB to print a million running processes.
 
 ## The trace
 Each line is `TIME PID[/TID] SEQUENCE EVENT`, as in [examples/host.trace](examples/host.trace), and ends with a newline. Blank lines, and those that begin with `#`, are skipped. A trace with no events is refused, since that's what a failed recorder leaves.
@@ -77,25 +77,40 @@ Ids are written real, effective, saved. A row with no 0 among them is a holder t
 - **User namespaces.** The tool knows of none, so a container's root counts as the host's, and `who` lists a process whose capability only counts inside its own namespace.
 
 ## What's proved
-These proofs begin at the events that were read from the trace, and end at each process's history and what `who` and `grew` find in it. They hold however the threads are scheduled.
-- In every state that the tool holds, the effective set is within the permitted set, and the ambient set is within both the permitted and the inheritable set. That includes the state after any exec.
-- A capset never adds to a process's permitted set, and nor does any other event but an exec. An exec adds only what's in the bounding or the inheritable set, and nothing if it's marked `no_new_privs`.
-- An allowed capset gives every set that it names, and changes nothing else but to cut the ambient set down to fit. It's allowed just if its first three sets meet their rules by the sets from before it, and any `bounding=` either repeats the bounding set or, with setpcap effective, only removes from it. Which reason `check` gives is only tested.
-- An exec keeps every ambient capability, and makes it effective, unless its file has capabilities, its euid differs from its uid, or it's `setgid` without `no_new_privs`.
-- A `setuid` that gives up a process's last id of 0 leaves nothing permitted, effective or ambient, unless `keep_caps` or `no_setuid_fixup` is set. No other `setuid` changes the permitted set.
-- A `setuid` is allowed just if `setuid` is effective or each new id is among the process's three. It leaves the inheritable and bounding sets and the security bits alone, adds nothing to the ambient set, and makes nothing newly effective unless its effective id is 0. The rest of what it does to the effective and ambient sets is only tested.
-- An allowed `setuid` sets the ids to its own, an allowed exec sets known ids as above, and no other event changes them. That a `setuid` where they aren't known refuses the trace is only tested.
-- Each step of a history has just the sets, security bits and ids that its event's rule gives, from the step before. A refused event, a fork and an exit change nothing. That those rules are Linux's is only tested.
-- A drop from the bounding set removes just what it names if setpcap is effective, and is refused otherwise. No event adds to the bounding set, or changes it without setpcap. What a drop or a capset removed never returns to the bounding set of that process, of a child that it forks later, or of that child's descendants.
-- Each fork begins a child with the pid that it names. The child has all five sets, the security bits and the user ids of its parent, as they stood just before the fork.
-- Each event goes to the process that had its pid at that time, and is applied in the order that's given above, and never twice. That none is left unapplied is checked on every run, before any answer is printed.
-- A trace is refused if it has a gap or a repeat in a thread's numbers, a thread whose time runs backward, an event outside its process's life, or a start or fork of a pid that hasn't exited at an earlier time. That a good trace is accepted, and that processes which fork each other are refused, are only tested.
-- Each permitted capability is credited to exactly one start or exec. That it's the right one is only tested.
-- The stretches that `who` finds for a process cover just the steps at which it had the capability, and the process's ids never change within a stretch. What `grew` finds at a step is just what that step added. Where else one stretch ends and the next begins, applying `--after`, and printing the rows are only tested.
+These proofs begin at the events that were read from the trace, and end at each process's history and what `who` and `grew` find in it. They hold however the threads are scheduled. Reading the trace, applying `--at`, `--after` and `--pid`, and printing the answers are only tested.
 
-Two more are about the command as a whole.
+**What an exec grants is only tested,** apart from the limits below. So it isn't proved that an exec as root, or of a file with capabilities, gets all that Linux would give it, or that it's ignored only when Linux would refuse it. The exact effects of `raise ambient`, `drop ambient` and `securebits` are only tested too.
+
+What events do:
+- The effective set is always within the permitted set, and the ambient set is always within both the permitted and the inheritable set. That includes the state after any exec.
+- Only an exec adds to the permitted set, so a capset never does. An exec adds only what's in the bounding or the inheritable set, and nothing if it's marked `no_new_privs`.
+- An exec keeps every ambient capability, and makes it effective, unless its file has capabilities, its euid differs from its uid, or it's `setgid` without `no_new_privs`.
+- An allowed capset gives every set that it names, and cuts the ambient set down to fit. It changes nothing else.
+- A capset is allowed if all of these hold, and is ignored otherwise:
+  - It adds nothing to the permitted set, and its effective set is within its permitted set.
+  - Whatever it adds to the inheritable set was in the bounding set. Unless `setpcap` was effective, it was permitted too.
+  - It adds nothing to the bounding set. Unless `setpcap` was effective, it removes nothing from it either.
+- A drop from the bounding set removes just what it names if `setpcap` is effective, and is ignored otherwise. No event adds to the bounding set, or changes it without `setpcap`.
+- What a drop or a capset removes from the bounding set never returns to that set, in the process, in a child that it forks later, or in that child's descendants. The capability can still stay permitted, or become permitted again if it's inheritable.
+- A `setuid` is allowed if the `setuid` capability is effective, or if each new id is among the process's three. It's ignored otherwise.
+- An allowed `setuid` that gives up a process's last id of 0 leaves nothing permitted, effective or ambient, unless `keep_caps` or `no_setuid_fixup` is set. No other `setuid` changes the permitted set.
+- A `setuid` leaves the inheritable set, the bounding set and the security bits alone, and adds nothing to the ambient set. It makes nothing newly effective unless its euid is 0. The rest of what it does to the effective and ambient sets is only tested.
+- Known ids change only at an allowed `setuid` or exec, and just as "User ids" says.
+
+The replay:
+- Each fork begins a child with the pid that it names. The child has all five sets, the security bits and the user ids of its parent, as they stood just before the fork.
+- Each event goes to the process that had its pid at that time. It's applied in the order that "The trace" gives, to the state that the event before it left, and never twice. That none is left unapplied is checked on every run, before any answer is printed.
+- An ignored event, a fork and an exit leave the process's sets, security bits and ids as they were.
+- A trace is refused if it has a gap or a repeat in a thread's numbers, a thread whose time runs backward, an event outside its process's life, or a start or fork of a pid that hasn't exited at an earlier time. It's only tested that a good trace is accepted, and that one is refused if processes fork each other or a `setuid` has no known ids.
+
+The answers:
+- Each permitted capability is credited to exactly one start or exec. That it's the right one is only tested.
+- The stretches of time that `who` finds for a process cover every step at which it had the capability, and no other. Its ids never change within a stretch. That a row's EFFECTIVE, PROGRAM and GRANTED BY hold for the whole stretch is only tested.
+- What `grew` finds at a step is just what that step added.
+
+Two more are about the command as a whole:
 - No command prints an answer unless at least one event was read from the trace.
-- If doubts are found in a trace, no command exits with 0 unless a write to standard error succeeded. Finding the doubts, what the warning says, and that a lost one still gives the answer and exit code 3, are only tested.
+- A doubt is anything that `check` lists. If one is found, no command exits with 0 unless a write to standard error succeeded. Finding the doubts, the wording of the reasons and the warning, and that a lost warning still gives the answer and exit code 3, are only tested.
 
 ## What's only tested
 - Each event's exact result, and which exec gets the credit, are compared with a model of capabilities(7) on generated traces. Those use four capabilities, three users, and times as little as a nanosecond apart. Every `setuid` among those users is also tried, from generated sets, and so is every `bounding=` of those capabilities. No test uses a running kernel. The rules were compared with one by hand, but only for a single thread with uid 0, and not those for `setuid` or a capset's `bounding=`.
