@@ -642,3 +642,36 @@ test "an exec with no euid gives up an euid of 0, and raises no doubt" with scen
     expect run_command("who sys_module - --after 2", written).stdout.contains("\n7    1000,0,0  1 ")
   })
 }
+
+const start_of_7 = "0 7 1 start /init {root}"
+
+test "a second option doesn't silently replace the first" with scenarios {
+  with_tool(() => {
+    write_file("t", trace([start_of_7]))
+    expect run_command("who sys_module t --set bounding --set inheritable")
+      == refuses("--set was given twice (see --help)")
+    expect run_command("show --pid 7 t --pid 7") == refuses("--pid was given twice (see --help)")
+    expect run_command("show host --pid 100 --pid 311")
+      == refuses("--pid was given twice (see --help)")
+  })
+}
+
+test "each option is refused a second time, however it's written" with scenarios {
+  (command, option, first, other) = each(
+    ("show", "--at", "5", "6"),
+    ("show", "--pid", "100", "311"),
+    ("who kill", "--after", "5", "6"),
+    ("who kill", "--set", "permitted", "bounding"),
+  )
+  with_tool(() => {
+    for once in ["{option} {first}", "{option}={first}"] {
+      expect run_command("{command} host {once}").exit_code == 0
+      for again in ["{option} {first}", "{option} {other}", "{option}={other}"] {
+        for arguments in ["host {once} {again}", "{once} host {again}", "{again} {once} host"] {
+          expect run_command("{command} {arguments}")
+            == refuses("{option} was given twice (see --help)")
+        }
+      }
+    }
+  })
+}
