@@ -16,6 +16,7 @@
 10. A `setuid` that gives up a process's last id of 0 leaves nothing permitted, effective or ambient, unless `keep_caps` or `no_setuid_fixup` is set. No other `setuid` changes the permitted set.
 11. If no `start` in a trace gives ids, no answer shows any, and no exec raises a doubt about them.
 12. A `capset` takes effect whole or not at all, so no answer and no child has some of its sets without the others.
+13. No command answers while ignoring an option that it was given.
 
 ## Other rules
 - A process's threads share its sets, security bits and user ids, so a change by one thread is a change for all.
@@ -46,5 +47,6 @@
 - `check` lists a tie once for each process and time, however many events share it. It names the first change, and the first event of another thread. A birth or an exit never ties, and nor do forks alone.
 - A fork or a `start` of a pid that hasn't exited is refused.
 - The tool knows the 41 capabilities up to `checkpoint_restore`, and refuses a mask with a higher bit.
+- A command line is read from left to right, so a request for help is answered unless an option was repeated before it.
 - Spaces or tabs separate a line's words, and it may end in CR LF. A PROGRAM that has a space before it runs to the next space, even past a tab.
 - A byte of a program's name that isn't printable ASCII is shown as `%XX`.

@@ -17,7 +17,7 @@ Build it with `stet build`, which writes tmp/main. Who could load kernel modules
 | `grew TRACE` | Every step where a set grew. |
 | `check TRACE` | Events that Linux would have refused, which the replay ignores; each exec that changes the real user id, which suggests a missing `setuid`; and each time at which a change ties with another thread's event in its process. The other commands warn if there are any. |
 
-A TRACE of `-` is standard input. The exit code is 1 if `check` found something, 2 for a wrong command line or a trace that can't be replayed, and 3 if output was lost. That includes a warning that couldn't be written, though the answer is still printed. A million events take up to 8 seconds, and about 2 GB at most unless the answer is very long. `show` took 3 GB to print a million running processes.
+A TRACE of `-` is standard input. An option that takes a value is refused if it's given twice, even with the same value. The exit code is 1 if `check` found something, 2 for a wrong command line or a trace that can't be replayed, and 3 if output was lost. That includes a warning that couldn't be written, though the answer is still printed. A million events take up to 8 seconds, and about 2 GB at most unless the answer is very long. `show` took 3 GB to print a million running processes.
 
 ## The trace
 Each line is `TIME PID[/TID] SEQUENCE EVENT`, as in [examples/host.trace](examples/host.trace), and ends with a newline. Blank lines, and those that begin with `#`, are skipped. A trace with no events is refused, since that's what a failed recorder leaves.

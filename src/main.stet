@@ -82,7 +82,7 @@ fn main() -> u8 {
     }
   }
 
-  command = cli.read<Command>("capreplay") catch e { return cli.report(e) }
+  command = cli.read<Command>("capreplay", reject_repeats: true) catch e { return cli.report(e) }
   Answer { output, exit_code } = answer(command) catch e {
     return match e {
       cli.Error(mistake) => cli.report(mistake)
