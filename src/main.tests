@@ -675,3 +675,20 @@ test "each option is refused a second time, however it's written" with scenarios
     }
   })
 }
+
+test "an exec's id of 4294967295 doesn't hide a root shell" with scenarios {
+  ids_unknown = trace([start_of_7, "1 7 2 exec /bin/sh uid=4294967295"])
+  ids_known = trace([
+    "{start_of_7} uid=0 euid=0 suid=0",
+    "1 7 2 exec /bin/sh uid=0 euid=4294967294",
+    "2 7 3 exec /bin/su uid=0 euid=4294967295",
+  ])
+  problem = `"4294967295" isn't a user id from 0 to 4294967294`
+  with_tool(() => {
+    expect run_command("who sys_module - --after 2", ids_unknown) == refuses("line 2: {problem}")
+    for command in commands {
+      expect run_command(command, ids_unknown) == refuses("line 2: {problem}")
+      expect run_command(command, ids_known) == refuses("line 3: {problem}")
+    }
+  })
+}
