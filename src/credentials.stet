@@ -2,7 +2,7 @@
 // Linux's, as capabilities(7) gives them.
 import ./capabilities { CapSet, no_caps }
 import ./secure_bits { SecureBits }
-import ./user_ids { UserIds }
+import ./user_ids { UserId, UserIds }
 
 pub type Credentials {
   pub readonly permitted: CapSet,
@@ -54,8 +54,8 @@ pub data FileCaps { permitted: CapSet, inheritable: CapSet, is_effective: Bool }
 
 pub data Exec {
   program: Text,
-  uid: u32,
-  euid: u32,  // after the file's setuid bit, unless no_new_privs made the kernel ignore it
+  uid: UserId,
+  euid: UserId,  // after the file's setuid bit, unless no_new_privs made the kernel ignore it
   is_setgid: Bool = false,
   no_new_privs: Bool = false,
   file: FileCaps? = none,  // Empty sets differ from none, since they clear the ambient set.

@@ -2,7 +2,7 @@
 import ./capabilities { CapSet, no_caps }
 import ./credentials { Capset, Change, Credentials, Exec, FileCaps }
 import ./secure_bits { SecureBits }
-import ./user_ids { UserIds }
+import ./user_ids { UserId, UserIds, max_user_id }
 
 // Seconds, from any origin.
 pub type Time = Decimal(9)
@@ -260,10 +260,7 @@ fn parse_id(text: Str) -> u32 {
   u32.of(text.to_u64() else fail not_a("32-bit id", text)) else fail not_a("32-bit id", text)
 }
 
-// To Linux, the next number means "leave unchanged", so a recorder that writes it has given no id.
-const max_user_id = 4_294_967_294
-
-fn parse_user_id(text: Str) -> u32 {
+fn parse_user_id(text: Str) -> UserId {
   if text.to_u64() is some(id) and id <= max_user_id { return u32(id) }
   fail not_a("user id from 0 to {max_user_id}", text)
 }

@@ -257,10 +257,33 @@ test "a start gives all three ids, or none" {
   expect problem_with("1 1 1 start /x {root} {given}") == "{missing}= is missing"
 }
 
+const places_for_a_user_id: List<Text> = [
+  "start /x {root} uid=ID euid=0 suid=0",
+  "start /x {root} uid=0 euid=ID suid=0",
+  "start /x {root} uid=0 euid=0 suid=ID",
+  "setuid uid=ID euid=0 suid=0",
+  "setuid uid=0 euid=ID suid=0",
+  "setuid uid=0 euid=0 suid=ID",
+  "exec /x uid=ID",
+  "exec /x uid=ID euid=0",
+  "exec /x uid=0 euid=ID",
+]
+
 test "a bad user id is refused, wherever it stands" {
-  event = each("start /x {root}", "setuid")
-  ids = each("uid=ID euid=0 suid=0", "uid=0 euid=ID suid=0", "uid=0 euid=0 suid=ID")
-  id = each("4294967295", "4294967296", "18446744073709551616", "-1", "+1", "0x0", "www", "")
-  expect problem_with("1 1 1 {event} {ids.replace("ID", id)}")
+  place = each(places_for_a_user_id)
+  expect problem_with("1 1 1 {place.replace("ID", "4294967294")}") == "accepted"
+
+  id = each(
+    "4294967295",
+    "04294967295",
+    "4294967296",
+    "18446744073709551616",
+    "-1",
+    "+1",
+    "0x0",
+    "www",
+    "",
+  )
+  expect problem_with("1 1 1 {place.replace("ID", id)}")
     == "\"{id}\" isn't a user id from 0 to 4294967294"
 }
