@@ -17,6 +17,7 @@
 11. If no `start` in a trace gives ids, no answer shows any, and no exec raises a doubt about them.
 12. A `capset` takes effect whole or not at all, so no answer and no child has some of its sets without the others.
 13. No command answers while ignoring an option that it was given.
+14. No process ever has the user id 4294967295.
 
 ## Other rules
 - A process's threads share its sets, security bits and user ids, so a change by one thread is a change for all.
@@ -30,7 +31,6 @@
 - For an ignored `capset`, `check` gives a reason about its other three sets if there is one, then that its `bounding=` needs setpcap, and last that it adds to the bounding set.
 - An exec clears the ambient set if the file has capabilities, even empty ones, or if it's `setgid` without `no_new_privs`, or if its euid differs from its uid.
 - If several processes have a `setuid` with no known ids, the refusal names the first such event of the one that was born first.
-- Unlike a `start`'s or a `setuid`'s, an exec's id may be 4294967295, and then becomes the process's id like any other.
 - A `setuid` needs `setuid` in the effective set, unless each new id is among the process's current three. Otherwise it's ignored, and is a doubt.
 - An allowed `setuid` replaces the ids. Under `no_setuid_fixup`, that's all. Otherwise, in this order:
   1. If some id was 0 and now none is, the ambient set is emptied. So are the permitted and effective sets, unless `keep_caps` is set.

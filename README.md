@@ -51,7 +51,7 @@ Whoever is under review chooses the programs' names, so a recorder has to escape
 Lines may come in any order. A child waits for its fork, and a process's events go by time. At one time, its birth is first, its exit is last, and the rest go by thread id and then by sequence number. So a trace always gives the same answers. A gap in a thread's numbers, a time that runs backward, or an event outside its process's life makes the tool refuse the trace. Events that are lost from the end of a thread leave no gap, so the tool can't tell that a trace was cut between two lines.
 
 ## User ids
-Ids are known only in a process whose `start` gave them, and in its descendants. A `setuid` in any other process makes the tool refuse the trace, even after an exec. So does a missing id in a `start` or a `setuid`, or one that isn't from 0 to 4294967294. Linux takes 4294967295 to mean "leave unchanged", so a recorder has to write the ids that a call left, and not its arguments. Where ids are known, an exec makes the real id its uid, and the other two its euid.
+Ids are known only in a process whose `start` gave them, and in its descendants. A `setuid` in any other process makes the tool refuse the trace, even after an exec. So does a missing id in a `start` or a `setuid`, and any id that isn't from 0 to 4294967294, even an exec's in a process whose ids aren't known. Linux takes 4294967295 to mean "leave unchanged", and audit logs have it for an unset login id. So a recorder has to write the ids that a call left, and not its arguments or the login id. Where ids are known, an exec makes the real id its uid, and the other two its euid.
 
 A `setuid` that gives up a process's last id of 0 takes its capabilities too, unless `keep_caps` or `no_setuid_fixup` is set. In [examples/daemon.trace](examples/daemon.trace), a daemon leaves root with `keep_caps`, and its helper leaves without:
 

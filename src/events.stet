@@ -198,11 +198,11 @@ fn parse_capset(words: [Text]) -> Capset {
 
 fn parse_exec(program: Str, words: [Text]) -> Exec {
   var fields = Fields.of(words)
-  uid = parse_id(fields.required("uid"))
+  uid = parse_user_id(fields.required("uid"))
   exec = Exec {
     program,
     uid,
-    euid: if fields.optional("euid") is some(euid) { parse_id(euid) } else { uid },
+    euid: if fields.optional("euid") is some(euid) { parse_user_id(euid) } else { uid },
     is_setgid: fields.flag("setgid"),
     no_new_privs: fields.flag("no_new_privs"),
     file: parse_file_caps(edit fields),

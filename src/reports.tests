@@ -103,12 +103,12 @@ test "show gives the ids that a start gave, a fork copied or an exec set" {
   processes = replay(plan_of([
     "0 1 1 root uid=1 euid=2 suid=3",
     "1 1 2 fork 2",
-    "2 1 3 exec /a uid=1 euid=4294967295",
+    "2 1 3 exec /a uid=1 euid=4294967294",
     "0 3 1 root",
     "1 3 2 exec /a uid=1",
   ]))
   expect show(processes, none, 2).contains("  securebits   none\n  uids         1,2,3\n  granted ")
-  expect show(processes, none, 1).contains("  uids         1,4294967295,4294967295\n")
+  expect show(processes, none, 1).contains("  uids         1,4294967294,4294967294\n")
   expect not show(processes, none, 3).contains("uids")
 }
 
