@@ -692,3 +692,63 @@ test "an exec's id of 4294967295 doesn't hide a root shell" with scenarios {
     }
   })
 }
+
+// Thread 8 of process 7 forks process 9, which exits.
+fn short_life() -> Text { trace(["10 7 1 root", "11 7/8 1 fork 9", "12 9 1 exit"]) }
+
+test "show refuses a pid that no start or fork creates, even if a thread has it" with scenarios {
+  with_tool(() => {
+    expect run_command("show host --pid 101") == refuses("the trace has no process 101")
+    expect run_command("show - --pid 8", short_life()) == refuses("the trace has no process 8")
+  })
+}
+
+test "show refuses a time before the trace, but who takes any" with scenarios {
+  with_tool(() => {
+    expect run_command("show - --at 9.999999999", short_life())
+      == refuses("9.999999999 is before the trace, which begins at 10")
+    expect run_command("show - --at 10", short_life()).stdout.starts_with("process 7 ")
+    expect run_command("who kill - --after -5", short_life())
+      == run_command("who kill -", short_life())
+  })
+}
+
+test "show reports a bad trace first, then the pid, then the time" with scenarios {
+  with_tool(() => {
+    expect run_command("show - --at 1 --pid 8", short_life() + "13 7 3 exit\n")
+      == refuses("line 4: thread 7/7 should be at event 2, not 3")
+    expect run_command("show - --at 1 --pid 8", short_life())
+      == refuses("the trace has no process 8")
+    expect run_command("show - --at 1 --pid 9", short_life())
+      == refuses("1 is before the trace, which begins at 10")
+  })
+}
+
+test "show has an empty answer for a process that isn't running at that moment" with scenarios {
+  with_tool(() => {
+    for moment in ["--at 10", "--at 12", ""] {
+      expect run_command("show - {moment} --pid 9", short_life()) == CommandResult {}
+    }
+  })
+}
+
+test "show finds where a trace begins, though its lines are out of order" with scenarios {
+  input = trace([
+    "1 7 3 fork 9",
+    "0.5 7 2 exec /bin/sh uid=4294967294",
+    "{start_of_7} uid=4294967294 euid=0 suid=0",
+  ])
+  with_tool(() => {
+    expect run_command("show - --at 0", input).stdout.starts_with("process 7 /init, ")
+    expect run_command("show - --at 1 --pid 9", input) == prints("""
+      process 9 /bin/sh, forked by 7 at 1 (line 1)
+        permitted    none
+        effective    none
+        inheritable  none
+        bounding     all
+        ambient      none
+        securebits   none
+        uids         4294967294,4294967294,4294967294
+      """)
+  })
+}
