@@ -1,6 +1,7 @@
 // These tests run the real main on a simulated machine.
 import server/scenarios { CommandResult, run_command, start_command, write_file }
 import ./samples { root, trace }
+import ./stories { Story, seconds, text_of }
 
 const host_trace: [u8] = embed "../examples/host.trace"
 const daemon_trace: [u8] = embed "../examples/daemon.trace"
@@ -750,5 +751,38 @@ test "show finds where a trace begins, though its lines are out of order" with s
         securebits   none
         uids         4294967294,4294967294,4294967294
       """)
+  })
+}
+
+test "show answers just about the pids and times that a trace saw" (story: Story) with scenarios {
+  records = story.records()
+  earliest = records.map(record => record.time).min() else panic("a story has a start")
+  var created = Set<Int>()
+  for record in records {
+    if record.deed is :start(_) { created.add(record.pid) }
+    if record.deed is :fork { created.add(record.child_pid) }
+  }
+
+  // A story's pids count down from 99, and its thread ids are from 1 to 3.
+  pids: List<Int?> = [none, 99, 98, 97, records[0].tid]
+  times: List<Int?> = [none, earliest - 1, earliest, records[0].time]
+  with_tool(() => {
+    for pid in pids {
+      for time in times {
+        var command = "show -"
+        if pid is some(wanted) { command += " --pid {wanted}" }
+        if time is some(at) { command += " --at {seconds(at)}" }
+
+        shown = run_command(command, text_of(records))
+        if pid is some(wanted) and not created.has(wanted) {
+          expect shown == refuses("the trace has no process {wanted}")
+        } else if time is some(at) and at < earliest {
+          expect shown
+            == refuses("{seconds(at)} is before the trace, which begins at {seconds(earliest)}")
+        } else {
+          expect shown.exit_code == 0
+        }
+      }
+    }
   })
 }

@@ -8,6 +8,13 @@ import ./queries
 
 // With no time, this shows the end of the trace.
 pub fn show(processes: [Process], at: Time?, pid: u32?) -> Text {
+  // An empty answer reads as an all-clear, so it answers just about what the trace saw.
+  claim succeeds
+    == ((pid is none or any process in processes { process.pid == pid })
+      and if at is some(time) {
+        any process in processes { process.steps[0].event.time <= time }
+      })
+
   var blocks = List<Text>()
   for process in processes {
     if pid is some(wanted) and process.pid != wanted { continue }
