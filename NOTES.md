@@ -18,6 +18,7 @@
 12. A `capset` takes effect whole or not at all, so no answer and no child has some of its sets without the others.
 13. No command answers while ignoring an option that it was given.
 14. No process ever has the user id 4294967295.
+15. `show` never answers about a pid that the trace didn't create, or a time before its earliest event.
 
 ## Other rules
 - A process's threads share its sets, security bits and user ids, so a change by one thread is a change for all.
@@ -40,6 +41,7 @@
 - An exec works out the sets from its own line, whatever the ids were. One that changes the real id is a doubt, but is still applied. One that's ignored changes no id, and doesn't raise that doubt.
 - A capability is credited to the latest exec that granted it, as root or by its file, even if the process already had it. One that a fork or the ambient set carried keeps its earlier credit, which may be a `start`.
 - `show --at T` gives the state after every event at T. `who --after T` also lists a process that lost the capability exactly at T, or held it for no measurable time.
+- When `show` refuses a pid or a time, it gives no warning about doubts. A time after the trace's last event is allowed, and shows the end.
 - `show` has a line `uids` where they're known. `who` has a column `UIDS` if any `start` in the trace gives ids, even one that has no row, with `-` where they aren't known.
 - `who` begins a new row at each exec, at each change of ids, and when the capability becomes or stops being permitted or effective. A process with no `exit` holds it to the end.
 - A process's first sets, from a `start` or a fork, don't count as growth.

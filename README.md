@@ -17,7 +17,9 @@ Build it with `stet build`, which writes tmp/main. Who could load kernel modules
 | `grew TRACE` | Every step where a set grew. |
 | `check TRACE` | Events that Linux would have refused, which the replay ignores; each exec that changes the real user id, which suggests a missing `setuid`; and each time at which a change ties with another thread's event in its process. The other commands warn if there are any. |
 
-A TRACE of `-` is standard input. An option that takes a value is refused if it's given twice, even with the same value. The exit code is 1 if `check` found something, 2 for a wrong command line or a trace that can't be replayed, and 3 if output was lost. That includes a warning that couldn't be written, though the answer is still printed. A million events take up to 8 seconds, and about 2 GB at most unless the answer is very long. `show` took 3 GB to print a million running processes.
+A TRACE of `-` is standard input. An option that takes a value is refused if it's given twice, even with the same value. The exit code is 1 if `check` found something, 2 for a wrong command line, a trace that can't be replayed or a question that `show` refuses, and 3 if output was lost. That includes a warning that couldn't be written, though the answer is still printed. A million events take up to 8 seconds, and about 2 GB at most unless the answer is very long. `show` took 3 GB to print a million running processes.
+
+`show` refuses a PID that no `start` or `fork` in the trace creates, even if a thread has that id, and a TIME before the trace's earliest event. A bad trace is reported first, then the pid, then the time. A process that's in the trace, but isn't running at that moment, gives an empty answer and exit code 0. `who --after` takes any time.
 
 ## The trace
 Each line is `TIME PID[/TID] SEQUENCE EVENT`, as in [examples/host.trace](examples/host.trace), and ends with a newline. Blank lines, and those that begin with `#`, are skipped. A trace with no events is refused, since that's what a failed recorder leaves.
@@ -77,7 +79,7 @@ Ids are written real, effective, saved. A row with no 0 among them is a holder t
 - **User namespaces.** The tool knows of none, so a container's root counts as the host's, and `who` lists a process whose capability only counts inside its own namespace.
 
 ## What's proved
-These proofs begin at the events that were read from the trace, and end at each process's history and what `who` and `grew` find in it. They hold however the threads are scheduled. Reading the trace, applying `--at`, `--after` and `--pid`, and printing the answers are only tested.
+These proofs begin at the events that were read from the trace, and end at each process's history, what `who` and `grew` find in it, and when `show` refuses. They hold however the threads are scheduled. Reading the trace, choosing what to print by `--at`, `--after` and `--pid`, and printing the answers are only tested.
 
 **What an exec grants is only tested,** apart from the limits below. So it isn't proved that an exec as root, or of a file with capabilities, gets all that Linux would give it, or that it's ignored only when Linux would refuse it. The exact effects of `raise ambient`, `drop ambient` and `securebits` are only tested too.
 
@@ -107,6 +109,7 @@ The answers:
 - Each permitted capability is credited to exactly one start or exec. That it's the right one is only tested.
 - The stretches of time that `who` finds for a process cover every step at which it had the capability, and no other. Its ids never change within a stretch. That a row's EFFECTIVE, PROGRAM and GRANTED BY hold for the whole stretch is only tested.
 - What `grew` finds at a step is just what that step added.
+- `show` refuses a pid just if no replayed process had it, and a time just if none had been born by then. Which of the two it reports, its message and its exit code are only tested.
 
 Two more are about the command as a whole:
 - No command prints an answer unless at least one event was read from the trace.

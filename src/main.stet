@@ -5,11 +5,11 @@ import system
 import unix { Stderr }
 import ./capabilities { read_capability }
 import ./credentials { SetName }
-import ./events { BadTrace, NoEvents, Time }
+import ./events { BadTrace, NoEvents, Time, time_text }
 import ./host { Process }
 import ./plan { Plan }
 import ./replay { replay }
-import ./reports
+import ./reports { BeforeTrace, NoProcess }
 
 // An answer with no rows reads as an all-clear, so every answer has to rest on some events.
 claim before io.with_stdout(_) { last events.parse returned parsed and parsed.size > 0 }
@@ -46,13 +46,14 @@ fn load(trace: cli.FileOrDash) -> List<Process> {
 data Answer { output: Text, exit_code: u8 }
 
 // Answers a question about a trace, which mustn't pass for certain if it isn't.
-fn warn_and_report(trace: cli.FileOrDash, report: fn([Process]) -> Text) -> Answer {
+fn warn_and_report<E>(trace: cli.FileOrDash, report: fn([Process]) -> Text fails E) -> Answer {
   processes = load(trace)
+  output = report(processes)
   count = reports.doubts(processes).size
   warning =
     "capreplay: warning: check lists {count.with_noun("doubt", "doubts")} about this trace\n"
   is_warning_lost = count > 0 and Stderr.write(warning) is not :done
-  Answer { output: report(processes), exit_code: if is_warning_lost { 3 } else { 0 } }
+  Answer { output, exit_code: if is_warning_lost { 3 } else { 0 } }
 }
 
 fn answer(command: Command) -> Answer {
@@ -88,6 +89,11 @@ fn main() -> u8 {
       cli.Error(mistake) => cli.report(mistake)
       BadTrace(bad) => complain(2, "line {bad.line}: {bad.problem}")
       NoEvents(_) => complain(2, "the trace has no events")
+      NoProcess(unseen) => complain(2, "the trace has no process {unseen.pid}")
+      BeforeTrace(early) => complain(
+        2,
+        "{time_text(early.time)} is before the trace, which begins at {time_text(early.earliest)}",
+      )
       io.Error(reason) => complain(2, "{reason}")
       NoAnswer(_) => complain(3, "the replay was interrupted")
     }

@@ -50,7 +50,8 @@ fn shown_pids(options: Str) -> Text {
 
 test "show lists a process from its birth until its exit" with scenarios {
   with_tool(() => {
-    expect shown_pids("--at -1") == ""
+    expect run_command("show host --at -1") == refuses("-1 is before the trace, which begins at 0")
+    expect shown_pids("--at 0") == "100"
     expect shown_pids("--at 0.999999999") == "100"
     expect shown_pids("--at 1") == "100 200"
     expect shown_pids("--at 5.999999999") == "100 200 300 210"
@@ -722,6 +723,13 @@ test "show reports a bad trace first, then the pid, then the time" with scenario
       == refuses("the trace has no process 8")
     expect run_command("show - --at 1 --pid 9", short_life())
       == refuses("1 is before the trace, which begins at 10")
+  })
+}
+
+test "show doesn't warn of doubts when it gives no answer" with scenarios {
+  with_tool(() => {
+    expect run_command("show - --pid 8", short_life() + "13 7 2 raise ambient kill\n")
+      == refuses("the trace has no process 8")
   })
 }
 

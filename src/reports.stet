@@ -6,6 +6,9 @@ import ./host { Process }
 import ./life { Grant, State, Step }
 import ./queries
 
+pub data NoProcess { pid: u32 }
+pub data BeforeTrace { time: Time, earliest: Time }
+
 // With no time, this shows the end of the trace.
 pub fn show(processes: [Process], at: Time?, pid: u32?) -> Text {
   // An empty answer reads as an all-clear, so it answers just about what the trace saw.
@@ -14,6 +17,15 @@ pub fn show(processes: [Process], at: Time?, pid: u32?) -> Text {
       and if at is some(time) {
         any process in processes { process.steps[0].event.time <= time }
       })
+
+  if pid is some(wanted) and not processes.any(process => process.pid == wanted) {
+    fail NoProcess { pid: wanted }
+  }
+
+  // No event comes before its process's birth.
+  earliest =
+    processes.map(process => process.steps[0].event.time).min() else panic("a trace has an event")
+  if at is some(time) and time < earliest { fail BeforeTrace { time, earliest } }
 
   var blocks = List<Text>()
   for process in processes {

@@ -48,6 +48,10 @@ fn expected_block(birth: Snapshot, now: Snapshot) -> Text {
 }
 
 fn expected_show(host: Host, at: Int?, pid: Int?) -> Text {
+  snapshots = host.by_birth().flat_map(history => history)
+  if pid is some(wanted) and snapshots.all(each => each.pid != wanted) { return "no process" }
+  if at is some(time) and snapshots.all(each => each.record.time > time) { return "too early" }
+
   var blocks = List<Text>()
   for history in host.by_birth() {
     past = history.filter(snapshot => snapshot.record.time <= (at else Int.max_value()))
@@ -60,19 +64,28 @@ fn expected_show(host: Host, at: Int?, pid: Int?) -> Text {
   blocks.join("\n")
 }
 
+fn show_or_refusal(processes: [Process], at: Time?, pid: u32?) -> Text {
+  show(processes, at, pid) catch e {
+    match e {
+      NoProcess(_) => "no process"
+      BeforeTrace(_) => "too early"
+    }
+  }
+}
+
 test "show agrees with the model" (story: Story) {
   host = host_after(story.records())
   processes = replayed(story)
   expect show(processes, none, none) == expected_show(host, none, none)
   for at in moments(story.records()) {
-    expect show(processes, Time.units(at), none) == expected_show(host, at, none)
+    expect show_or_refusal(processes, Time.units(at), none) == expected_show(host, at, none)
   }
 
   // No story uses pid 1.
   for pid in Set.of(host.by_birth().map(history => history[0].pid) + [1]) {
-    expect show(processes, none, u32(pid)) == expected_show(host, none, pid)
+    expect show_or_refusal(processes, none, u32(pid)) == expected_show(host, none, pid)
     for at in moments(story.records()) {
-      expect show(processes, Time.units(at), u32(pid)) == expected_show(host, at, pid)
+      expect show_or_refusal(processes, Time.units(at), u32(pid)) == expected_show(host, at, pid)
     }
   }
 }
@@ -281,7 +294,8 @@ test "if check finds no tie, no answer depends on the threads' ids" (story: Stor
   }
 
   for at in moments(story.records()) {
-    expect show(flipped, Time.units(at), none) == show(processes, Time.units(at), none)
+    expect show_or_refusal(flipped, Time.units(at), none)
+      == show_or_refusal(processes, Time.units(at), none)
   }
 }
 
