@@ -19,6 +19,7 @@
 13. No command answers while ignoring an option that it was given.
 14. No process ever has the user id 4294967295.
 15. `show` never answers about a pid that the trace didn't create, or a time before its earliest event.
+16. A long name that's in the trace once costs about what a short one does, unless the answer prints it many times. It's still accepted and shown whole.
 
 ## Other rules
 - A process's threads share its sets, security bits and user ids, so a change by one thread is a change for all.

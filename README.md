@@ -17,7 +17,7 @@ Build it with `stet build`, which writes tmp/main. Who could load kernel modules
 | `grew TRACE` | Every step where a set grew. |
 | `check TRACE` | Events that Linux would have refused, which the replay ignores; each exec that changes the real user id, which suggests a missing `setuid`; and each time at which a change ties with another thread's event in its process. The other commands warn if there are any. |
 
-A TRACE of `-` is standard input. An option that takes a value is refused if it's given twice, even with the same value. The exit code is 1 if `check` found something, 2 for a wrong command line, a trace that can't be replayed or a question that `show` refuses, and 3 if output was lost. That includes a warning that couldn't be written, though the answer is still printed. A million events take up to 8 seconds, and about 2 GB at most unless the answer is very long. `show` took 3 GB to print a million running processes.
+A TRACE of `-` is standard input. An option that takes a value is refused if it's given twice, even with the same value. The exit code is 1 if `check` found something, 2 for a wrong command line, a trace that can't be replayed or a question that `show` refuses, and 3 if output was lost. That includes a warning that couldn't be written, though the answer is still printed. A million events take up to 8 seconds, and about 2 GB at most unless the answer is very long. `show` took 3 GB to print a million running processes. A long name costs about what a short one does, unless the trace or the answer has it many times.
 
 `show` refuses a PID that no `start` or `fork` in the trace creates, even if a thread has that id, and a TIME before the trace's earliest event. A bad trace is reported first, then the pid, then the time. A process that's in the trace, but isn't running at that moment, gives an empty answer and exit code 0. `who --after` takes any time.
 
@@ -120,4 +120,4 @@ Two more are about the command as a whole:
 - What `show`, `who`, `grew` and `check` print is compared with that model too, with `--at` and `--after` on either side of every event. The reason that `check` gives for a refusal is tested by examples.
 - A second model says which traces are possible. The tool has to refuse just the others, among generated traces with an event lost, repeated or altered, and among all traces of up to four starts, forks and exits over two pids and three times.
 - That a replay finishes is only tested. Simulated replays, in many orders of their threads, also check the subset rules at every moment, that no fork is ever seen half done, and that the results match a sequential order of the trace.
-- Reading the format is tested by examples, by the generated traces, by generated SETs in each place where one may stand, and by programs' names with any byte in them. The command line is tested by examples. The built program is run on traces of 200,000 events, and with a standard error that can't be written.
+- Reading the format is tested by examples, by the generated traces, by generated SETs in each place where one may stand, and by programs' names with any byte in them. The command line is tested by examples. The built program is run on traces of 200,000 events, and with a standard error that can't be written. Its memory with a long name is compared with that for a short one, on generated traces of 50,000 events.

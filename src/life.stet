@@ -5,8 +5,17 @@ import ./events { Event }
 
 pub type Source = start | root | file
 
-// An event that put capabilities in a permitted set. It may be an ancestor's.
-pub data Grant { capabilities: CapSet, source: Source, program: Text, event: Frozen<Event> }
+// An event that put capabilities in a permitted set. It may be an ancestor's. Every exec that
+// carries a Grant copies it, so it mustn't own anything as long as a program's name.
+pub data Grant { capabilities: CapSet, source: Source, event: Frozen<Event> }
+
+pub fn Grant.program(self) -> Str {
+  match @event.action {
+    :start(program, _) => program
+    :change(:exec(exec)) => exec.program
+    else => panic("only a start or an exec grants anything")
+  }
+}
 
 // What the latest exec left. Its grants go from the latest to the earliest.
 pub data Image { program: Text, grants: List<Grant> }
@@ -23,7 +32,7 @@ spec fn credits(grants: [Grant], capability: Capability) -> Int {
 }
 
 pub fn State.at_start(event: Frozen<Event>, program: Str, credentials: Credentials) -> State {
-  grant = Grant { capabilities: credentials.permitted, source: :start, program, event }
+  grant = Grant { capabilities: credentials.permitted, source: :start, event }
   State { credentials, image: Frozen.of(Image { program, grants: [grant] }) }
 }
 
@@ -68,7 +77,7 @@ fn State.image_after(self, event: Frozen<Event>, exec: Exec, ambient: CapSet) ->
 
   granted = @credentials.granted_by(exec)
   source: Source = if @credentials.runs_as_root(exec) { :root } else { :file }
-  var grants: List<Grant> = [Grant { capabilities: granted, source, program: exec.program, event }]
+  var grants: List<Grant> = [Grant { capabilities: granted, source, event }]
   for at, earlier in @image.grants {
     invariant every capability: Capability {
       credits(grants, capability)

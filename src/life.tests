@@ -15,7 +15,7 @@ fn life_of(actions: [Str]) -> Life {
 }
 
 fn origin(life: Life, capability: Capability) -> Text? {
-  life.state().grant_of(capability).map(grant => "{grant.source.name} {grant.program}")
+  life.state().grant_of(capability).map(grant => "{grant.source.name} {grant.program()}")
 }
 
 test "a capability is credited to the latest exec that granted it" {

@@ -168,9 +168,9 @@ fn tabulate(take heading: List<Text>, take rows: List<List<Text>>) -> Text {
 
 fn grantor(grant: Grant) -> Text {
   how = match grant.source {
-    :start => "start of {grant.program}"
-    :root => "exec of {grant.program} as root"
-    :file => "exec of {grant.program} with file capabilities"
+    :start => "start of {grant.program()}"
+    :root => "exec of {grant.program()} as root"
+    :file => "exec of {grant.program()} with file capabilities"
   }
 
   "{how} in {grant.event.pid} {when(grant.event.value)}"
