@@ -35,6 +35,9 @@ expect_text err 'no events'
 expect_exit 0 "$PROGRAM" --help
 expect_text out usage
 
+expect_exit 3 sh -c '"$PROGRAM" --help > /dev/full'
+expect_text err 'the output is incomplete'
+
 expect_exit 3 sh -c '"$PROGRAM" show trace > /dev/full'
 expect_text err 'the output is incomplete'
 
