@@ -15,6 +15,10 @@ import ./reports { BeforeTrace, NoProcess }
 claim before io.with_stdout(_) { last events.parse returned parsed and parsed.size > 0 }
 claim never uses Stdout except [io.with_stdout, cli.read, cli.report]
 
+// std/cli prints only help, and can't say if that was lost. So it's never left to print any.
+claim before cli.read<Command>(_, _, _, _, prints_help) { not prints_help }
+claim before cli.report(mistake) { mistake.reason is not :help }
+
 // Replays a trace of fork, exec, capset and drop events. A TRACE of - is standard input.
 type Command =
   | show(trace: cli.FileOrDash, Show)  // print each running process's sets, and what granted them
@@ -82,6 +86,9 @@ fn main() -> u8 {
       } or Stderr.write returned :done
     }
   }
+
+  // Output that was lost always gives 3.
+  claim if io.with_stdout failed _ { result == 3 }
 
   command = cli.read<Command>("capreplay", reject_repeats: true) catch e { return cli.report(e) }
   Answer { output, exit_code } = answer(command) catch e {

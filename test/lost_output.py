@@ -1,6 +1,7 @@
 #!/usr/bin/env python3
-"""Runs each command of the built program, $PROGRAM, with a standard error that can't be written."""
+"""Runs each command of the built program, $PROGRAM, with an output that can't be written."""
 import os
+import signal
 import subprocess
 
 CERTAIN = ("0 1 1 start /init permitted=kill effective=none inheritable=none bounding=all"
@@ -10,6 +11,10 @@ REFUSED = CERTAIN + "2 1 3 raise ambient kill\n"
 TIED = CERTAIN + "2 1/2 1 drop bounding kill\n2 1/3 1 fork 5\n"
 NEW_REAL_ID = CERTAIN.replace("securebits=none", "securebits=none uid=7 euid=7 suid=7")
 QUESTIONS = ["who sys_module -", "who sys_module - --set ambient", "show -", "grew -"]
+COMMANDS = ["show", "who", "grew", "check"]
+HELP = ["help", "help help", *(f"help {command}" for command in COMMANDS)]
+HELP += [f"{before} {flag}" for before in ["", *COMMANDS, "who kill - --after 1"]
+         for flag in ["--help", "-h"]]
 
 
 def full_disk():
@@ -26,9 +31,9 @@ def read_only():
     return open(os.devnull)
 
 
-def run(command, trace, stderr):
+def run(command, trace, stderr, stdout=subprocess.PIPE):
     done = subprocess.run([os.environ["PROGRAM"], *command.split()], input=trace, text=True,
-                          stdout=subprocess.PIPE, stderr=stderr, timeout=60)
+                          stdout=stdout, stderr=stderr, timeout=60)
     return done.returncode, done.stdout
 
 
@@ -49,3 +54,13 @@ for trace in [REFUSED, TIED, NEW_REAL_ID]:
     expect_exits("check -", trace, if_written=1, if_lost=1)
     for command in QUESTIONS:
         expect_exits(command, trace, if_written=0, if_lost=3)
+
+# Whatever a command line prints, losing it gives 3. A reader that goes away ends it as `| head` does.
+for command in HELP + ["who sys_module -", "show -", "grew -", "check -"]:
+    code, output = run(command, REFUSED, subprocess.PIPE)
+    assert code == (1 if command == "check -" else 0) and output, (command, code)
+    assert output.startswith("usage: ") == (command in HELP), (command, output)
+    for broken, if_lost in [(full_disk, 3), (read_only, 3), (pipe_with_no_reader, -signal.SIGPIPE)]:
+        with broken() as stdout:
+            code, _ = run(command, REFUSED, subprocess.PIPE, stdout)
+        assert code == if_lost, (command, broken.__name__, code)
