@@ -17,7 +17,7 @@ Build it with `stet build`, which writes tmp/main. Who could load kernel modules
 | `grew TRACE` | Every step where a set grew. |
 | `check TRACE` | Events that Linux would have refused, which the replay ignores; each exec that changes the real user id, which suggests a missing `setuid`; and each time at which a change ties with another thread's event in its process. The other commands warn if there are any. |
 
-A TRACE of `-` is standard input. An option that takes a value is refused if it's given twice, even with the same value. The exit code is 1 if `check` found something, 2 for a wrong command line, a trace that can't be replayed or a question that `show` refuses, and 3 if output was lost. That includes a warning that couldn't be written, though the answer is still printed. A million events take up to 8 seconds, and about 2 GB at most unless the answer is very long. `show` took 3 GB to print a million running processes. A long name costs about what a short one does, unless the trace or the answer has it many times.
+A TRACE of `-` is standard input. An option that takes a value is refused if it's given twice, even with the same value. The exit code is 1 if `check` found something, 2 for a wrong command line, a trace that can't be replayed or a question that `show` refuses, and 3 if output was lost. That includes help, and a warning that couldn't be written, though the answer is then still printed. A million events take up to 8 seconds, and about 2 GB at most unless the answer is very long. `show` took 3 GB to print a million running processes. A long name costs about what a short one does, unless the trace or the answer has it many times.
 
 `show` refuses a PID that no `start` or `fork` in the trace creates, even if a thread has that id, and a TIME before the trace's earliest event. A bad trace is reported first, then the pid, then the time. A process that's in the trace, but isn't running at that moment, gives an empty answer and exit code 0. `who --after` takes any time.
 
@@ -111,13 +111,14 @@ The answers:
 - What `grew` finds at a step is just what that step added.
 - `show` refuses a pid just if no replayed process had it, and a time just if none had been born by then. Which of the two it reports, its message and its exit code are only tested.
 
-Two more are about the command as a whole:
+Three more are about the command as a whole:
 - No command prints an answer unless at least one event was read from the trace.
 - A doubt is anything that `check` lists. If one is found, no command exits with 0 unless a write to standard error succeeded. Finding the doubts, the wording of the reasons and the warning, and that a lost warning still gives the answer and exit code 3, are only tested.
+- If writing an answer or the help to standard output fails, the exit code is 3. A reader that goes away, as with `| head`, ends the tool by SIGPIPE instead, which is only tested.
 
 ## What's only tested
 - Each event's exact result, and which exec gets the credit, are compared with a model of capabilities(7) on generated traces. Those use four capabilities, three users, and times as little as a nanosecond apart. Every `setuid` among those users is also tried, from generated sets, and so is every `bounding=` of those capabilities. No test uses a running kernel. The rules were compared with one by hand, but only for a single thread with uid 0, and not those for `setuid` or a capset's `bounding=`.
 - What `show`, `who`, `grew` and `check` print is compared with that model too, with `--at` and `--after` on either side of every event. The reason that `check` gives for a refusal is tested by examples.
 - A second model says which traces are possible. The tool has to refuse just the others, among generated traces with an event lost, repeated or altered, and among all traces of up to four starts, forks and exits over two pids and three times.
 - That a replay finishes is only tested. Simulated replays, in many orders of their threads, also check the subset rules at every moment, that no fork is ever seen half done, and that the results match a sequential order of the trace.
-- Reading the format is tested by examples, by the generated traces, by generated SETs in each place where one may stand, and by programs' names with any byte in them. The command line is tested by examples. The built program is run on traces of 200,000 events, and with a standard error that can't be written. Its memory with a long name is compared with that for a short one, on generated traces of 50,000 events.
+- Reading the format is tested by examples, by the generated traces, by generated SETs in each place where one may stand, and by programs' names with any byte in them. The command line is tested by examples. The built program is run on traces of 200,000 events, and with a standard output or error that can't be written. Its memory with a long name is compared with that for a short one, on generated traces of 50,000 events.

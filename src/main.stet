@@ -12,7 +12,11 @@ import ./replay { replay }
 import ./reports { BeforeTrace, NoProcess }
 
 // An answer with no rows reads as an all-clear, so every answer has to rest on some events.
-claim before io.with_stdout(_) { last events.parse returned parsed and parsed.size > 0 }
+claim before io.with_stdout(_) {
+  (last events.parse returned parsed and parsed.size > 0)
+    or any cli.read<Command>(_, _, _, _, _) failed stop { stop.reason is :help }
+}
+
 claim never uses Stdout except [io.with_stdout, cli.read, cli.report]
 
 // std/cli prints only help, and can't say if that was lost. So it's never left to print any.
@@ -90,7 +94,11 @@ fn main() -> u8 {
   // Output that was lost always gives 3.
   claim if io.with_stdout failed _ { result == 3 }
 
-  command = cli.read<Command>("capreplay", reject_repeats: true) catch e { return cli.report(e) }
+  command = cli.read<Command>("capreplay", reject_repeats: true, prints_help: false) catch e {
+    if e.reason is not :help { return cli.report(e) }
+    return print(e.help.map(line => "{line.unquoted()}\n").join(""), 0)
+  }
+
   Answer { output, exit_code } = answer(command) catch e {
     return match e {
       cli.Error(mistake) => cli.report(mistake)
@@ -106,6 +114,11 @@ fn main() -> u8 {
     }
   }
 
+  print(output, exit_code)
+}
+
+// Returns that exit code, unless some of the output was lost.
+fn print(output: Str, exit_code: u8) -> u8 {
   io.with_stdout(add => add(output)) catch e {
     return complain(3, "the output is incomplete: {e.text()}")
   }

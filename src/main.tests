@@ -158,9 +158,23 @@ test "a removal after a set's first item takes from what's before it" with scena
   })
 }
 
+test "help is printed whole, however it's asked for" with scenarios {
+  with_tool(() => {
+    for command in ["show --help", "show -h", "help show", "show host --pid 1 --help"] {
+      expect run_command(command) == prints("""
+        usage: capreplay show [options] TRACE
+        print each running process's sets, and what granted them
+          --at TIME  the moment to show, in place of the end of the trace
+          --pid PID  show only this process
+          -h, --help
+        """)
+    }
+  })
+}
+
 test "a reader that goes away ends the tool with 141" with scenarios {
   with_tool(() => {
-    process = start_command("show host")
+    process = start_command(each("show host", "--help"))
     process.close_output()
     expect process.wait_for_exit(1m) == 141
   })
