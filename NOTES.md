@@ -1,8 +1,5 @@
 # Notes
 
-## Open questions
-- Should a capset's `bounding=` ever add to the bounding set? The ticket says that it replaces the set, given `setpcap`. But SPEC.md says that a drop is never undone (rule 4), and Linux has no way to add. So for now such a capset is ignored whole, and is a doubt. That goes for a capability that the `start` lacked too, since it was dropped before the recording began.
-
 ## Rules that must always hold
 1. A forked child starts with exactly its parent's five sets, security bits and user ids as they stood at one moment, never a mix of before and after a change.
 2. No exec, or any other event, leaves an ambient capability outside the permitted or the inheritable set, or an effective one outside the permitted set.
