@@ -47,6 +47,6 @@
 - `check` lists a tie once for each process and time, however many events share it. It names the first change, and the first event of another thread. A birth or an exit never ties, and nor do forks alone.
 - A fork or a `start` of a pid that hasn't exited is refused.
 - The tool knows the 41 capabilities up to `checkpoint_restore`, and refuses a mask with a higher bit.
-- A command line is read from left to right, so a request for help is answered unless an option was repeated before it.
+- An option that's repeated before `--help` is refused. If the repeat comes after it, the help is printed.
 - Spaces or tabs separate a line's words, and it may end in CR LF. A PROGRAM that has a space before it runs to the next space, even past a tab.
 - A byte of a program's name that isn't printable ASCII is shown as `%XX`.

@@ -109,7 +109,7 @@ The answers:
 - Each permitted capability is credited to exactly one start or exec. That it's the right one is only tested.
 - The stretches of time that `who` finds for a process cover every step at which it had the capability, and no other. Its ids never change within a stretch. That a row's EFFECTIVE, PROGRAM and GRANTED BY hold for the whole stretch is only tested.
 - What `grew` finds at a step is just what that step added.
-- `show` refuses a pid just if no replayed process had it, and a time just if none had been born by then. Which of the two it reports, its message and its exit code are only tested.
+- `show` answers just if some replayed process had the PID that it was given, and some process had been born by the TIME. Otherwise, which of the two it reports, its message and its exit code are only tested.
 
 Three more are about the command as a whole:
 - No command prints an answer unless at least one event was read from the trace.
