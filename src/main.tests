@@ -12,6 +12,12 @@ fn with_tool(scene: fn()) {
 
 fn prints(lines: Str) -> CommandResult { CommandResult { stdout: "{lines}\n" } }
 
+// What `check` gives if it finds something.
+fn finds(doubts: Str) -> CommandResult { CommandResult { exit_code: 1, stdout: "{doubts}\n" } }
+
+// What the other commands then write to standard error. `count` is a phrase such as "2 doubts".
+fn warning(count: Str) -> Text { "capreplay: warning: check lists {count} about this trace\n" }
+
 fn refuses(message: Str) -> CommandResult {
   CommandResult { exit_code: 2, stderr: "capreplay: {message}\n" }
 }
@@ -238,19 +244,15 @@ test "check lists refused and unordered events, and the other commands warn of t
   ])
   with_tool(() => {
     expect run_command("check host") == CommandResult {}
-    expect run_command("check -", input) == CommandResult {
-      exit_code: 1,
-      stdout: """
-        line 2: the drop by 1/3 has the same time as the fork by 1/2 (line 3), so the lower thread id went first
-        line 5: the capset by 5/5 was ignored, because it adds to the permitted set
-
-        """,
-    }
+    expect run_command("check -", input) == finds("""
+      line 2: the drop by 1/3 has the same time as the fork by 1/2 (line 3), so the lower thread id went first
+      line 5: the capset by 5/5 was ignored, because it adds to the permitted set
+      """)
 
     for question in ["show -", "who kill -", "grew -"] {
       answered = run_command(question, input)
       expect answered.exit_code == 0
-      expect answered.stderr == "capreplay: warning: check lists 2 doubts about this trace\n"
+      expect answered.stderr == warning("2 doubts")
     }
   })
 }
@@ -278,18 +280,14 @@ test "an exec that changes the real id is a doubt, unless it's ignored" with sce
     "4 7 5 exec /c uid=33 euid=0",
   ])
   with_tool(() => {
-    expect run_command("check -", input) == CommandResult {
-      exit_code: 1,
-      stdout: """
-        line 3: the exec by 7/7 was ignored, because the program wouldn't get all of its file's permitted set
-        line 4: the exec by 7/7 has uid 33, not 0, so a setuid may be missing
-
-        """,
-    }
+    expect run_command("check -", input) == finds("""
+      line 3: the exec by 7/7 was ignored, because the program wouldn't get all of its file's permitted set
+      line 4: the exec by 7/7 has uid 33, not 0, so a setuid may be missing
+      """)
 
     shown = run_command("show - --at 3", input)
     expect shown.stdout.contains("  uids         33,33,33\n")
-    expect shown.stderr == "capreplay: warning: check lists 2 doubts about this trace\n"
+    expect shown.stderr == warning("2 doubts")
   })
 }
 
@@ -447,15 +445,11 @@ test "check lists a setuid that's ignored, missing or tied" with scenarios {
     "7 7/8 1 fork 9",
   ])
   with_tool(() => {
-    expect run_command("check -", input) == CommandResult {
-      exit_code: 1,
-      stdout: """
-        line 4: the setuid by 7/7 was ignored, because it needs setuid in the effective set
-        line 6: the exec by 7/7 has uid 33, not 0, so a setuid may be missing
-        line 8: the setuid by 7/7 has the same time as the fork by 7/8 (line 9), so the lower thread id went first
-
-        """,
-    }
+    expect run_command("check -", input) == finds("""
+      line 4: the setuid by 7/7 was ignored, because it needs setuid in the effective set
+      line 6: the exec by 7/7 has uid 33, not 0, so a setuid may be missing
+      line 8: the setuid by 7/7 has the same time as the fork by 7/8 (line 9), so the lower thread id went first
+      """)
   })
 }
 
@@ -563,14 +557,10 @@ test "a capset needs setpcap to change the bounding set, but not to repeat it" w
     "4 7 5 capset permitted=all effective=none inheritable=none bounding=none",
   ])
   with_tool(() => {
-    expect run_command("check -", input) == CommandResult {
-      exit_code: 1,
-      stdout: """
-        line 3: the capset by 7/7 was ignored, because it needs setpcap in the effective set
-        line 5: the capset by 7/7 was ignored, because it adds to the permitted set
-
-        """,
-    }
+    expect run_command("check -", input) == finds("""
+      line 3: the capset by 7/7 was ignored, because it needs setpcap in the effective set
+      line 5: the capset by 7/7 was ignored, because it adds to the permitted set
+      """)
 
     expect run_command("show -", input) == CommandResult {
       stdout: """
@@ -584,7 +574,7 @@ test "a capset needs setpcap to change the bounding set, but not to repeat it" w
           granted      chown,kill by start of /usr/bin/runc in 7 at 0 (line 1)
 
         """,
-      stderr: "capreplay: warning: check lists 2 doubts about this trace\n",
+      stderr: warning("2 doubts"),
     }
   })
 }
@@ -605,7 +595,7 @@ test "a capset that's ignored for another set leaves the bounding set too" with 
           granted      all by start of /usr/bin/runc in 7 at 0 (line 1)
 
         """,
-      stderr: "capreplay: warning: check lists 1 doubt about this trace\n",
+      stderr: warning("1 doubt"),
     }
   })
 }
@@ -619,18 +609,14 @@ test "a capset can't undo a drop, in the process or in its child" with scenarios
   before: List<Str> = [runc, "1 7 2 {drop}", "2 7 3 fork 8"]
   input = trace(before) + trace(["3 7 4 {undo}", "3 8 1 {undo}"])
   with_tool(() => {
-    expect run_command("check -", input) == CommandResult {
-      exit_code: 1,
-      stdout: """
-        line 4: the capset by 7/7 was ignored, because it adds to the bounding set
-        line 5: the capset by 8/8 was ignored, because it adds to the bounding set
-
-        """,
-    }
+    expect run_command("check -", input) == finds("""
+      line 4: the capset by 7/7 was ignored, because it adds to the bounding set
+      line 5: the capset by 8/8 was ignored, because it adds to the bounding set
+      """)
 
     expect run_command("show -", input) == CommandResult {
       stdout: run_command("show -", trace(before)).stdout,
-      stderr: "capreplay: warning: check lists 2 doubts about this trace\n",
+      stderr: warning("2 doubts"),
     }
   })
 }
