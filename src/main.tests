@@ -56,7 +56,6 @@ fn shown_pids(options: Str) -> Text {
 
 test "show lists a process from its birth until its exit" with scenarios {
   with_tool(() => {
-    expect run_command("show host --at -1") == refuses("-1 is before the trace, which begins at 0")
     expect shown_pids("--at 0") == "100"
     expect shown_pids("--at 0.999999999") == "100"
     expect shown_pids("--at 1") == "100 200"
@@ -73,9 +72,11 @@ test "a trace that can't be replayed gives no answer" with scenarios {
       == refuses(`line 1: "jump" isn't a kind of event`)
     expect run_command("show -", input: trace(["0 1 1 root", "1 1 3 exit"]))
       == refuses("line 2: thread 1/1 should be at event 2, not 3")
-    expect run_command("show host --at noon").exit_code == 2
-    expect run_command("--help").stdout.contains("usage")
   })
+}
+
+test "an option's value has to be of its kind" with scenarios {
+  with_tool(() => { expect run_command("show host --at noon").exit_code == 2 })
 }
 
 test "an empty trace doesn't pass for an all-clear" with scenarios {
@@ -164,7 +165,21 @@ test "a removal after a set's first item takes from what's before it" with scena
   })
 }
 
-test "help is printed whole, however it's asked for" with scenarios {
+test "help lists the commands" with scenarios {
+  with_tool(() => {
+    expect run_command("--help") == prints("""
+      usage: capreplay COMMAND
+      Replays a trace of fork, exec, capset and drop events. A TRACE of - is standard input.
+        show TRACE            print each running process's sets, and what granted them
+        who CAPABILITY TRACE  list who held a capability, and when
+        grew TRACE            list every step where a set grew
+        check TRACE           list events that Linux would refuse, that have no clear order, or that suggest a lost setuid
+        -h, --help
+      """)
+  })
+}
+
+test "a command's help is printed whole, however it's asked for" with scenarios {
   with_tool(() => {
     for command in ["show --help", "show -h", "help show", "show host --pid 1 --help"] {
       expect run_command(command) == prints("""
@@ -196,9 +211,19 @@ test "who lists those who could load kernel modules after a time" with scenarios
       400  9     9.2    yes        /usr/bin/containerd  start of /usr/bin/containerd in 100 at 0 (line 4)
       """)
     expect not run_command("who sys_module host --after 7.500000001").stdout.contains("\n310 ")
+  })
+}
+
+test "who looks in the set that --set names" with scenarios {
+  with_tool(() => {
     expect run_command("who sys_module host --set bounding").stdout
       .contains("\n300  2.2   end    no ")
     expect run_command("who sys_module host --set ambient") == CommandResult {}
+  })
+}
+
+test "who refuses a name that isn't a capability's" with scenarios {
+  with_tool(() => {
     expect run_command("who fly host") == refuses(`"fly" isn't a capability (see --help)`)
   })
 }
@@ -468,7 +493,7 @@ test "a setuid is refused where no start gave the ids, even after an exec" with 
   })
 }
 
-test "a setuid can't leave an id unchanged by Linux's number for that" with scenarios {
+test "a setuid's id of 4294967295 refuses the trace" with scenarios {
   input = trace([
     "0 1 1 start /sbin/init {root} uid=0 euid=0 suid=0",
     "1 1 2 setuid uid=4294967295 euid=33 suid=4294967295",
@@ -647,23 +672,13 @@ test "an exec with no euid gives up an euid of 0, and raises no doubt" with scen
 
 const start_of_7 = "0 7 1 start /init {root}"
 
-test "a second option doesn't silently replace the first" with scenarios {
-  with_tool(() => {
-    write_file("t", trace([start_of_7]))
-    expect run_command("who sys_module t --set bounding --set inheritable")
-      == refuses("--set was given twice (see --help)")
-    expect run_command("show --pid 7 t --pid 7") == refuses("--pid was given twice (see --help)")
-    expect run_command("show host --pid 100 --pid 311")
-      == refuses("--pid was given twice (see --help)")
-  })
-}
-
 test "each option is refused a second time, however it's written" with scenarios {
   (command, option, first, other) = each(
     ("show", "--at", "5", "6"),
     ("show", "--pid", "100", "311"),
     ("who kill", "--after", "5", "6"),
     ("who kill", "--set", "permitted", "bounding"),
+    ("who sys_module", "--set", "bounding", "inheritable"),
   )
   with_tool(() => {
     for once in ["{option} {first}", "{option}={first}"] {
@@ -678,7 +693,8 @@ test "each option is refused a second time, however it's written" with scenarios
   })
 }
 
-test "an exec's id of 4294967295 doesn't hide a root shell" with scenarios {
+test "an exec's id of 4294967295 refuses the trace, since it could hide a root shell"
+    with scenarios {
   ids_unknown = trace([start_of_7, "1 7 2 exec /bin/sh uid=4294967295"])
   ids_known = trace([
     "{start_of_7} uid=0 euid=0 suid=0",
@@ -707,6 +723,7 @@ test "show refuses a pid that no start or fork creates, even if a thread has it"
 
 test "show refuses a time before the trace, but who takes any" with scenarios {
   with_tool(() => {
+    expect run_command("show host --at -1") == refuses("-1 is before the trace, which begins at 0")
     expect run_command("show - --at 9.999999999", short_life())
       == refuses("9.999999999 is before the trace, which begins at 10")
     expect run_command("show - --at 10", short_life()).stdout.starts_with("process 7 ")
