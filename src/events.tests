@@ -1,5 +1,5 @@
 import ./capabilities { all_caps }
-import ./samples { root }
+import ./samples { root_fields }
 
 fn action_of(text: Str) -> Action { parse("1 1 1 {text}\n")[0].action }
 
@@ -171,8 +171,8 @@ fn expect_only_a_name(name: [u8]) {
   expect program.bytes.percent_decode() == copy name
   expect program.bytes.all(byte => byte is '!'..='~')
 
-  start = parse(concat(["1 1 1 start ", recorded(name), " {root}\n"]))
-  :start(_, credentials) = action_of("start /x {root}") else panic("it's a start")
+  start = parse(concat(["1 1 1 start ", recorded(name), " {root_fields}\n"]))
+  :start(_, credentials) = action_of("start /x {root_fields}") else panic("it's a start")
   expect start.map(event => event.action) == [:start(program, credentials)]
 }
 
@@ -242,8 +242,8 @@ test "a process can't start with sets that don't fit each other" {
 }
 
 test "a start gives all three ids, or none" {
-  expect action_of("start /x {root}") is :start(_, unknown) and unknown.uids is none
-  expect action_of("start /x suid=4294967294 {root} euid=7 uid=0") is :start(_, known)
+  expect action_of("start /x {root_fields}") is :start(_, unknown) and unknown.uids is none
+  expect action_of("start /x suid=4294967294 {root_fields} euid=7 uid=0") is :start(_, known)
     and known.uids == UserIds { real: 0, effective: 7, saved: 4294967294 }
 
   (given, missing) = each(
@@ -254,13 +254,13 @@ test "a start gives all three ids, or none" {
     ("uid=0 suid=0", "euid"),
     ("euid=0 suid=0", "uid"),
   )
-  expect problem_with("1 1 1 start /x {root} {given}") == "{missing}= is missing"
+  expect problem_with("1 1 1 start /x {root_fields} {given}") == "{missing}= is missing"
 }
 
 const places_for_a_user_id: List<Text> = [
-  "start /x {root} uid=ID euid=0 suid=0",
-  "start /x {root} uid=0 euid=ID suid=0",
-  "start /x {root} uid=0 euid=0 suid=ID",
+  "start /x {root_fields} uid=ID euid=0 suid=0",
+  "start /x {root_fields} uid=0 euid=ID suid=0",
+  "start /x {root_fields} uid=0 euid=0 suid=ID",
   "setuid uid=ID euid=0 suid=0",
   "setuid uid=0 euid=ID suid=0",
   "setuid uid=0 euid=0 suid=ID",

@@ -1,8 +1,8 @@
-import ./samples { plan_of }
+import ./samples { plan_of, root_start }
 
 // The life of a process that starts as root, and then has these events, from line 2 on.
 fn life_of(actions: [Str]) -> Life {
-  var lines: List<Text> = ["0 1 1 root"]
+  var lines: List<Text> = ["0 1 1 {root_start}"]
   for at, action in actions { lines.push("{at + 1} 1 {at + 2} {action}") }
   script = plan_of(lines.map(line => line[..])).scripts[0]
   first = script.events[0]

@@ -1,6 +1,6 @@
 // These tests run the real main on a simulated machine.
 import server/scenarios { CommandResult, run_command, start_command, write_file }
-import ./samples { root, trace }
+import ./samples { root_fields, root_start, trace }
 import ./stories { Story, seconds, text_of }
 
 const host_trace: [u8] = embed "../examples/host.trace"
@@ -70,7 +70,7 @@ test "a trace that can't be replayed gives no answer" with scenarios {
     expect run_command("show x") == refuses(`"x": no such file or folder`)
     expect run_command("show -", input: "1 1 1 jump\n")
       == refuses(`line 1: "jump" isn't a kind of event`)
-    expect run_command("show -", input: trace(["0 1 1 root", "1 1 3 exit"]))
+    expect run_command("show -", input: trace(["0 1 1 {root_start}", "1 1 3 exit"]))
       == refuses("line 2: thread 1/1 should be at event 2, not 3")
   })
 }
@@ -113,7 +113,7 @@ test "every command answers just if there's an event among the skipped lines" (
 ) with scenarios {
   lines = skipped.map(each => "{each.line}\n")
   var with_event = copy lines
-  with_event.insert(Int(at) % (lines.size + 1), trace(["0 1 1 root"]))
+  with_event.insert(Int(at) % (lines.size + 1), trace(["0 1 1 {root_start}"]))
   with_tool(() => {
     for command in commands {
       for input in [lines.join(""), copy lines.join("").trim_suffix("\n")] {
@@ -129,9 +129,9 @@ test "every command answers just if there's an event among the skipped lines" (
 test "a set that begins with a removal doesn't pass for the empty set" with scenarios {
   sets = "permitted=-sys_boot effective=none inheritable=none bounding=-sys_boot ambient=none"
   all_but_one = trace(["0 1 1 start /sbin/init {sets} securebits=none", "1 1 2 exec /bin/sh uid=0"])
-  drop = trace(["0 1 1 root", "1 1 2 drop bounding -sys_module"])
+  drop = trace(["0 1 1 {root_start}", "1 1 2 drop bounding -sys_module"])
   exec = trace([
-    "0 1 1 root",
+    "0 1 1 {root_start}",
     "1 1 2 capset permitted=none effective=none inheritable=none",
     "2 1 3 exec /bin/tool uid=1000 file_permitted=-kill,all",
   ])
@@ -146,7 +146,7 @@ test "a set that begins with a removal doesn't pass for the empty set" with scen
 
 test "a removal after a set's first item takes from what's before it" with scenarios {
   input = trace([
-    "0 1 1 root",
+    "0 1 1 {root_start}",
     "1 1 2 drop bounding 0x3,-chown",
     "2 1 3 drop bounding none,-kill",
     "3 1 4 capset permitted=all,-sys_module effective=kill inheritable=none",
@@ -231,7 +231,7 @@ test "who refuses a name that isn't a capability's" with scenarios {
 test "a program can't hide from who by its name" with scenarios {
   (blank, shown) = each(("\t", "%09"), ("\r", "%0D"), ("\u{c}", "%0C"))
   input = trace([
-    "0 1 1 root",
+    "0 1 1 {root_start}",
     "1 1 2 exec /bin/sh uid=1000",
     "2 1 3 exec /x{blank}no_new_privs uid=1000 euid=0",
   ])
@@ -261,7 +261,7 @@ test "grew lists each step where a set grew, in order of time" with scenarios {
 test "check lists refused and unordered events, and the other commands warn of them"
     with scenarios {
   input = trace([
-    "0 1 1 root",
+    "0 1 1 {root_start}",
     "1 1/3 1 drop bounding kill",
     "1 1/2 1 fork 5",
     "2 5 1 capset permitted=kill effective=kill inheritable=none",
@@ -285,7 +285,7 @@ test "check lists refused and unordered events, and the other commands warn of t
 test "events with the same time raise no doubt if their order is known or can't matter"
     with scenarios {
   input = trace([
-    "0 1 1 root",
+    "0 1 1 {root_start}",
     "0 1/2 1 drop bounding kill",
     "0 1/2 2 fork 5",
     "0 5 1 drop bounding bpf",
@@ -298,7 +298,7 @@ test "events with the same time raise no doubt if their order is known or can't 
 
 test "an exec that changes the real id is a doubt, unless it's ignored" with scenarios {
   input = trace([
-    "0 7 1 root uid=0 euid=0 suid=0",
+    "0 7 1 {root_start} uid=0 euid=0 suid=0",
     "1 7 2 drop bounding bpf",
     "2 7 3 exec /a uid=44 file_permitted=bpf file_effective",
     "3 7 4 exec /b uid=33",
@@ -321,13 +321,13 @@ const unprivileged =
 
 test "who leaves out a worker that gave up root, but not one with keep_caps" with scenarios {
   input = trace([
-    "0 1 1 start /usr/sbin/nginx {root} uid=0 euid=0 suid=0",
+    "0 1 1 start /usr/sbin/nginx {root_fields} uid=0 euid=0 suid=0",
     "1 1 2 fork 11",
     "1.1 11 1 setuid uid=33 euid=33 suid=33",
     "2 1 3 fork 12",
     "2.1 12 1 securebits keep_caps",
     "2.2 12 2 setuid uid=33 euid=33 suid=33",
-    "0 5 1 start /sbin/agent {root}",
+    "0 5 1 start /sbin/agent {root_fields}",
     "3 5 2 exec /bin/sh uid=0",
   ])
   with_tool(() => {
@@ -459,7 +459,7 @@ test "a setuid leaves the sets alone under no_setuid_fixup, or if no id is 0" wi
 
 test "check lists a setuid that's ignored, missing or tied" with scenarios {
   input = trace([
-    "0 7 1 start /sbin/daemon {root} uid=0 euid=0 suid=0",
+    "0 7 1 start /sbin/daemon {root_fields} uid=0 euid=0 suid=0",
     "1 7 2 setuid uid=0 euid=33 suid=0",
     "2 7 3 setuid uid=0 euid=33 suid=33",
     "3 7 4 setuid uid=44 euid=44 suid=44",
@@ -480,7 +480,7 @@ test "check lists a setuid that's ignored, missing or tied" with scenarios {
 
 test "a setuid is refused where no start gave the ids, even after an exec" with scenarios {
   input = trace([
-    "0 1 1 start /sbin/init {root}",
+    "0 1 1 start /sbin/init {root_fields}",
     "1 1 2 fork 2",
     "2 2 1 exec /bin/sh uid=0",
     "3 2 2 setuid uid=33 euid=33 suid=33",
@@ -495,7 +495,7 @@ test "a setuid is refused where no start gave the ids, even after an exec" with 
 
 test "a setuid's id of 4294967295 refuses the trace" with scenarios {
   input = trace([
-    "0 1 1 start /sbin/init {root} uid=0 euid=0 suid=0",
+    "0 1 1 start /sbin/init {root_fields} uid=0 euid=0 suid=0",
     "1 1 2 setuid uid=4294967295 euid=33 suid=4294967295",
   ])
   with_tool(() => {
@@ -517,11 +517,9 @@ test "who finds README.md's daemon, which left root but kept its capabilities" w
   })
 }
 
-const runc = "0 7 1 start /usr/bin/runc {root}"
-
 test "show gives the bounding set that a capset left" with scenarios {
   input = trace([
-    runc,
+    "0 7 1 start /usr/bin/runc {root_fields}",
     "1 7 2 capset permitted=chown,kill effective=kill inheritable=none bounding=chown,kill",
   ])
   with_tool(() => {
@@ -540,7 +538,7 @@ test "show gives the bounding set that a capset left" with scenarios {
 
 test "a capset's bounding set reaches later forks, and not earlier ones" with scenarios {
   input = trace([
-    runc,
+    "0 7 1 start /usr/bin/runc {root_fields}",
     "1 7 2 fork 8",
     "2 7 3 capset bounding=0xa80425fb permitted=0xa80425fb effective=0xa80425fb inheritable=none",
     "3 7 4 fork 9",
@@ -559,7 +557,7 @@ test "a capset's bounding set reaches later forks, and not earlier ones" with sc
 
 test "an exec goes by a capset's bounding set, and by what it made inheritable" with scenarios {
   input = trace([
-    runc,
+    "0 7 1 start /usr/bin/runc {root_fields}",
     "1 7 2 capset permitted=kill effective=kill inheritable=net_raw bounding=chown",
     "2 7 3 exec /app uid=0",
   ])
@@ -575,7 +573,7 @@ test "an exec goes by a capset's bounding set, and by what it made inheritable" 
 
 test "a capset needs setpcap to change the bounding set, but not to repeat it" with scenarios {
   input = trace([
-    runc,
+    "0 7 1 start /usr/bin/runc {root_fields}",
     "1 7 2 capset permitted=chown,kill,setpcap effective=kill inheritable=none bounding=chown,kill",
     "2 7 3 capset permitted=kill effective=kill inheritable=none bounding=kill",
     "3 7 4 capset permitted=chown,kill effective=none inheritable=none bounding=kill,chown",
@@ -605,8 +603,10 @@ test "a capset needs setpcap to change the bounding set, but not to repeat it" w
 }
 
 test "a capset that's ignored for another set leaves the bounding set too" with scenarios {
-  input =
-    trace([runc, "1 7 2 capset permitted=kill effective=chown inheritable=none bounding=kill"])
+  input = trace([
+    "0 7 1 start /usr/bin/runc {root_fields}",
+    "1 7 2 capset permitted=kill effective=chown inheritable=none bounding=kill",
+  ])
   with_tool(() => {
     expect run_command("show -", input) == CommandResult {
       stdout: """
@@ -631,24 +631,22 @@ test "a capset can't undo a drop, in the process or in its child" with scenarios
     "capset permitted=all effective=all inheritable=none bounding=all,-sys_module",
   )
   undo = "capset permitted=kill effective=kill inheritable=none bounding=kill,sys_module"
-  before: List<Str> = [runc, "1 7 2 {drop}", "2 7 3 fork 8"]
-  input = trace(before) + trace(["3 7 4 {undo}", "3 8 1 {undo}"])
+  before = trace(["0 7 1 start /usr/bin/runc {root_fields}", "1 7 2 {drop}", "2 7 3 fork 8"])
+  input = before + trace(["3 7 4 {undo}", "3 8 1 {undo}"])
   with_tool(() => {
     expect run_command("check -", input) == finds("""
       line 4: the capset by 7/7 was ignored, because it adds to the bounding set
       line 5: the capset by 8/8 was ignored, because it adds to the bounding set
       """)
 
-    expect run_command("show -", input) == CommandResult {
-      stdout: run_command("show -", trace(before)).stdout,
-      stderr: warning("2 doubts"),
-    }
+    expect run_command("show -", input)
+      == CommandResult { stdout: run_command("show -", before).stdout, stderr: warning("2 doubts") }
   })
 }
 
 test "a capset's bad bounding set refuses the trace" with scenarios {
   input = trace([
-    runc,
+    "0 7 1 start /usr/bin/runc {root_fields}",
     "1 7 2 capset permitted=kill effective=kill inheritable=none bounding=-sys_module",
   ])
   with_tool(() => {
@@ -660,7 +658,7 @@ test "a capset's bad bounding set refuses the trace" with scenarios {
 }
 
 test "an exec with no euid gives up an euid of 0, and raises no doubt" with scenarios {
-  start = "0 7 1 start /usr/bin/sudo {root} uid=1000 euid=0 suid=0"
+  start = "0 7 1 start /usr/bin/sudo {root_fields} uid=1000 euid=0 suid=0"
   left_out = trace([start, "1 7 2 exec /bin/sh uid=1000"])
   written = trace([start, "1 7 2 exec /bin/sh uid=1000 euid=0"])
   with_tool(() => {
@@ -669,8 +667,6 @@ test "an exec with no euid gives up an euid of 0, and raises no doubt" with scen
     expect run_command("who sys_module - --after 2", written).stdout.contains("\n7    1000,0,0  1 ")
   })
 }
-
-const start_of_7 = "0 7 1 start /init {root}"
 
 test "each option is refused a second time, however it's written" with scenarios {
   (command, option, first, other) = each(
@@ -695,9 +691,9 @@ test "each option is refused a second time, however it's written" with scenarios
 
 test "an exec's id of 4294967295 refuses the trace, since it could hide a root shell"
     with scenarios {
-  ids_unknown = trace([start_of_7, "1 7 2 exec /bin/sh uid=4294967295"])
+  ids_unknown = trace(["0 7 1 {root_start}", "1 7 2 exec /bin/sh uid=4294967295"])
   ids_known = trace([
-    "{start_of_7} uid=0 euid=0 suid=0",
+    "0 7 1 {root_start} uid=0 euid=0 suid=0",
     "1 7 2 exec /bin/sh uid=0 euid=4294967294",
     "2 7 3 exec /bin/su uid=0 euid=4294967295",
   ])
@@ -712,7 +708,9 @@ test "an exec's id of 4294967295 refuses the trace, since it could hide a root s
 }
 
 // Thread 8 of process 7 forks process 9, which exits.
-fn short_life() -> Text { trace(["10 7 1 root", "11 7/8 1 fork 9", "12 9 1 exit"]) }
+fn short_life() -> Text {
+  trace(["10 7 1 {root_start}", "11 7/8 1 fork 9", "12 9 1 exit"])
+}
 
 test "show refuses a pid that no start or fork creates, even if a thread has it" with scenarios {
   with_tool(() => {
@@ -762,7 +760,7 @@ test "show finds where a trace begins, though its lines are out of order" with s
   input = trace([
     "1 7 3 fork 9",
     "0.5 7 2 exec /bin/sh uid=4294967294",
-    "{start_of_7} uid=4294967294 euid=0 suid=0",
+    "0 7 1 {root_start} uid=4294967294 euid=0 suid=0",
   ])
   with_tool(() => {
     expect run_command("show - --at 0", input).stdout.starts_with("process 7 /init, ")

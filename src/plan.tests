@@ -2,7 +2,7 @@ import ./events
 import ./model { Seed }
 import ./possible { Damage, damaged, is_possible, on_own_threads }
 import ./replay { replay }
-import ./samples { plan_of }
+import ./samples { plan_of, root_start }
 import ./stories { Deed, Record, Story, text_of }
 
 // Gives each process's lines in the order of their turns, or what's wrong with the trace.
@@ -12,13 +12,15 @@ fn planned(lines: Str) -> Text {
 }
 
 test "lines may come in any order" {
-  expect planned("3 2 1 exit; 2 1 3 exit; 1 1 2 fork 2; 0 1 1 root") == "1: [4, 3, 2], 2: [3, 1]"
+  expect planned("3 2 1 exit; 2 1 3 exit; 1 1 2 fork 2; 0 1 1 {root_start}")
+    == "1: [4, 3, 2], 2: [3, 1]"
 }
 
 test "at one time, a birth is first, an exit is last, and the rest go by thread and number" {
-  expect planned("0 1/2 1 exit; 0 1/4 1 fork 7; 0 1/3 2 fork 6; 0 1/3 1 fork 5; 0 1/9 1 root")
-    == "1: [5, 4, 3, 2, 1], 5: [4], 6: [3], 7: [2]"
-  expect planned("0 2 1 exit; 0 5 2 fork 2; 0 5 1 root") == "2: [2, 1], 5: [3, 2]"
+  expect planned(
+    "0 1/2 1 exit; 0 1/4 1 fork 7; 0 1/3 2 fork 6; 0 1/3 1 fork 5; 0 1/9 1 {root_start}"
+  ) == "1: [5, 4, 3, 2, 1], 5: [4], 6: [3], 7: [2]"
+  expect planned("0 2 1 exit; 0 5 2 fork 2; 0 5 1 {root_start}") == "2: [2, 1], 5: [3, 2]"
 }
 
 test "one nanosecond orders two threads' events, whatever their ids" {
@@ -28,19 +30,20 @@ test "one nanosecond orders two threads' events, whatever their ids" {
     ("-0.000000002", "-0.000000001"),
     ("9223372036.854775806", "9223372036.854775807"),
   )
-  expect planned("-1 1 1 root; {later} 1/2 1 drop bounding kill; {earlier} 1/3 1 fork 5")
+  expect planned("-1 1 1 {root_start}; {later} 1/2 1 drop bounding kill; {earlier} 1/3 1 fork 5")
     == "1: [1, 3, 2], 5: [3]"
-  expect planned("-1 1 1 root; {later} 1/2 1 drop bounding kill; {earlier} 1/3 1 exit")
+  expect planned("-1 1 1 {root_start}; {later} 1/2 1 drop bounding kill; {earlier} 1/3 1 exit")
     == "2: process 1 has already exited, at line 3"
-  expect planned("-1 1 1 root; {later} 1 2 fork 5; {earlier} 5 1 exit")
+  expect planned("-1 1 1 {root_start}; {later} 1 2 fork 5; {earlier} 5 1 exit")
     == "3: process 5 hasn't been started or forked by this time"
-  expect planned("-1 1 1 root; {later} 1 2 fork 5; {earlier} 1 3 fork 6")
+  expect planned("-1 1 1 {root_start}; {later} 1 2 fork 5; {earlier} 1 3 fork 6")
     == "3: thread 1/1 should be at event 2, not 3"
-  expect planned("-1 1 1 root; {later} 1 1 root; {earlier} 1 2 exit") == "1: [1, 3], 1: [2]"
+  expect planned("-1 1 1 {root_start}; {later} 1 1 {root_start}; {earlier} 1 2 exit")
+    == "1: [1, 3], 1: [2]"
 }
 
 test "a pid can be used again after its exit" {
-  expect planned("0 1 1 root; 1 1 2 fork 2; 2 2 1 exit; 3 1 3 fork 2; 3 2 1 exit")
+  expect planned("0 1 1 {root_start}; 1 1 2 fork 2; 2 2 1 exit; 3 1 3 fork 2; 3 2 1 exit")
     == "1: [1, 2, 4], 2: [2, 3], 2: [4, 5]"
 }
 
@@ -49,19 +52,19 @@ test "a setuid needs ids from the start that its process descends from" {
 
   // A child may come before its parent in the plan.
   family = "0 9 2 fork 5; 0 5 1 fork 2; 0 2 1 exec /a uid=0; 0 2 2 setuid {ids}"
-  expect planned("0 9 1 root {ids}; {family}") == "2: [3, 4, 5], 5: [2, 3], 9: [1, 2]"
-  expect planned("0 9 1 root; {family}")
+  expect planned("0 9 1 {root_start} {ids}; {family}") == "2: [3, 4, 5], 5: [2, 3], 9: [1, 2]"
+  expect planned("0 9 1 {root_start}; {family}")
     == "5: process 2 has a setuid, but the start at line 1 gives no user ids"
 
   // A pid that's used again keeps nothing from its last process.
-  expect planned("0 1 1 root {ids}; 1 1 2 exit; 2 1 1 root; 3 1 2 setuid {ids}")
+  expect planned("0 1 1 {root_start} {ids}; 1 1 2 exit; 2 1 1 {root_start}; 3 1 2 setuid {ids}")
     == "4: process 1 has a setuid, but the start at line 3 gives no user ids"
-  expect planned("0 1 1 root; 1 1 2 exit; 2 1 1 root {ids}; 3 1 2 setuid {ids}")
+  expect planned("0 1 1 {root_start}; 1 1 2 exit; 2 1 1 {root_start} {ids}; 3 1 2 setuid {ids}")
     == "1: [1, 2], 1: [3, 4]"
 }
 
 test "each thread gets its own turns" {
-  expect plan_of(["0 1 1 root", "1 1/5 1 fork 2", "2 1 2 exit", "2 2 1 exit"]).threads == [
+  expect plan_of(["0 1 1 {root_start}", "1 1/5 1 fork 2", "2 1 2 exit", "2 2 1 exit"]).threads == [
     Thread { process: 0, turns: [0, 2] },
     Thread { process: 0, turns: [1] },
     Thread { process: 1, turns: [1] },
@@ -69,28 +72,28 @@ test "each thread gets its own turns" {
 }
 
 test planned {
-  "0 1 1 exit"                             => "1: process 1 hasn't been started or forked by this time"
-  "0 1 1 root; 5 1 2 fork 2; 4 2 1 exit"   => "3: process 2 hasn't been started or forked by this time"
-  "0 1 1 root; 1 1 3 exit"                 => "2: thread 1/1 should be at event 2, not 3"
-  "0 1 1 root; 1 1 2 fork 2; 2 1 2 fork 3" => "3: thread 1/1 should be at event 3, not 2"
-  "0 1 1 root; 2 1 2 fork 2; 1 1 3 fork 3" => "3: thread 1/1 should be at event 2, not 3"
-  "0 1 1 root; 1 1/2 2 exit"               => "2: thread 1/2 should be at event 1, not 2"
-  "0 1 1 root; 1 1 2 exit; 2 1/2 1 fork 3" => "3: process 1 has already exited, at line 2"
-  "0 1 1 root; 1 1 1 root"                 => "2: process 1, from line 1, hasn't exited before this time"
-  "0 1 1 root; 0 2 1 root; 1 1 2 fork 2"   => "3: process 2, from line 2, hasn't exited before this time"
-  "0 1 1 root; 1 1 2 fork 2; 2 1 3 fork 2" => "3: process 2, from line 2, hasn't exited before this time"
-  "0 1 1 root; 1 1 2 exit; 1 1/2 1 exit"   => "3: process 1 has already exited, at line 2"
-  "0 1 1 root; 1 1 4294967298 exit"        => "2: thread 1/1 should be at event 2, not 4294967298"
-  "0 1 1 fork 1"                           => "1: process 1 doesn't descend from one that has a start"
-  "0 1 1 fork 2; 0 2 1 fork 1"             => "2: process 1 doesn't descend from one that has a start"
+  "0 1 1 exit"                                     => "1: process 1 hasn't been started or forked by this time"
+  "0 1 1 {root_start}; 5 1 2 fork 2; 4 2 1 exit"   => "3: process 2 hasn't been started or forked by this time"
+  "0 1 1 {root_start}; 1 1 3 exit"                 => "2: thread 1/1 should be at event 2, not 3"
+  "0 1 1 {root_start}; 1 1 2 fork 2; 2 1 2 fork 3" => "3: thread 1/1 should be at event 3, not 2"
+  "0 1 1 {root_start}; 2 1 2 fork 2; 1 1 3 fork 3" => "3: thread 1/1 should be at event 2, not 3"
+  "0 1 1 {root_start}; 1 1/2 2 exit"               => "2: thread 1/2 should be at event 1, not 2"
+  "0 1 1 {root_start}; 1 1 2 exit; 2 1/2 1 fork 3" => "3: process 1 has already exited, at line 2"
+  "0 1 1 {root_start}; 1 1 1 {root_start}"         => "2: process 1, from line 1, hasn't exited before this time"
+  "0 1 1 {root_start}; 0 2 1 {root_start}; 1 1 2 fork 2" => "3: process 2, from line 2, hasn't exited before this time"
+  "0 1 1 {root_start}; 1 1 2 fork 2; 2 1 3 fork 2" => "3: process 2, from line 2, hasn't exited before this time"
+  "0 1 1 {root_start}; 1 1 2 exit; 1 1/2 1 exit"   => "3: process 1 has already exited, at line 2"
+  "0 1 1 {root_start}; 1 1 4294967298 exit"        => "2: thread 1/1 should be at event 2, not 4294967298"
+  "0 1 1 fork 1"                                   => "1: process 1 doesn't descend from one that has a start"
+  "0 1 1 fork 2; 0 2 1 fork 1"                     => "2: process 1 doesn't descend from one that has a start"
 }
 
 test "a lost or repeated event is found anywhere in a long thread" {
   lines = List.filled_by(300, at => "{at + 1} 1/2 {at + 1} drop ambient none")
   for at in 0..lines.size - 1 {
-    expect planned("0 1 1 root; {(lines[..at] + lines[at + 1..]).join("; ")}")
+    expect planned("0 1 1 {root_start}; {(lines[..at] + lines[at + 1..]).join("; ")}")
       == "{at + 2}: thread 1/2 should be at event {at + 1}, not {at + 2}"
-    expect planned("0 1 1 root; {(lines[..=at] + lines[at..]).join("; ")}")
+    expect planned("0 1 1 {root_start}; {(lines[..=at] + lines[at..]).join("; ")}")
       == "{at + 3}: thread 1/2 should be at event {at + 2}, not {at + 1}"
   }
 }

@@ -1,7 +1,7 @@
 import concurrency_check { Call, Timing }
 import ./credentials { Credentials }
 import ./events
-import ./samples { plan_of }
+import ./samples { plan_of, root_start }
 import ./stories { Host, Record, Story, host_after, text_of }
 
 // What each process's bounding set ends as.
@@ -21,7 +21,7 @@ test "a child has the drops that other threads made before its fork, and no late
     "3 1/9 2 drop bounding bpf",
     "1 1/9 1 drop bounding kill",
     "5 1/9 3 drop bounding mknod",
-    "0 1 1 root",
+    "0 1 1 {root_start}",
   ]
   simulate(only: [], () => {
     expect final_bounding(lines) == [
@@ -105,7 +105,7 @@ test "the rules hold at every moment of a generated replay" (story: Story) {
 
 test "the rules hold at every moment while threads fork and change one process at the same time" {
   plan = plan_of([
-    "0 1 1 root",
+    "0 1 1 {root_start}",
     "0 1 2 capset permitted=all effective=all inheritable=kill,bpf",
     "0 1 3 raise ambient kill,bpf",
     "1 1/2 1 fork 10",
@@ -125,7 +125,7 @@ test "the rules hold at every moment while threads fork and change one process a
 
 test "a child's ids are from the same moment as its sets, while other threads call setuid" {
   lines: List<Str> = [
-    "0 1 1 root uid=0 euid=0 suid=0",
+    "0 1 1 {root_start} uid=0 euid=0 suid=0",
     "1 1/2 1 fork 10",
     "1 1/3 1 setuid uid=0 euid=33 suid=0",
     "1 1/4 1 fork 11",
@@ -145,7 +145,7 @@ test "a child's ids are from the same moment as its sets, while other threads ca
 
 test "a child has all of a capset's sets or none, while other threads fork" {
   lines: List<Str> = [
-    "0 1 1 root",
+    "0 1 1 {root_start}",
     "1 1/2 1 fork 10",
     "1 1/3 1 capset permitted=kill,setpcap effective=setpcap inheritable=bpf bounding=chown,kill",
     "1 1/4 1 fork 11",

@@ -3,7 +3,7 @@ import ./events
 import ./model { Caps, Model }
 import ./plan { Plan }
 import ./replay { replay }
-import ./samples { plan_of }
+import ./samples { plan_of, root_start }
 import ./secure_bits { SecureBit }
 import ./stories {
   Host, Record, Snapshot, Story, bit_names, host_after, moments, names, seconds, text_of,
@@ -96,7 +96,7 @@ fn granted_lines(report: Str) -> List<Text> {
 
 test "show credits each permitted capability once, and nothing else" {
   processes = replay(plan_of([
-    "0 1 1 root",
+    "0 1 1 {root_start}",
     "1 1 2 capset permitted=all effective=all inheritable=kill,bpf",
     "2 1 3 raise ambient kill,bpf",
     "3 1 4 drop bounding all,-chown",
@@ -114,10 +114,10 @@ test "show credits each permitted capability once, and nothing else" {
 
 test "show gives the ids that a start gave, a fork copied or an exec set" {
   processes = replay(plan_of([
-    "0 1 1 root uid=1 euid=2 suid=3",
+    "0 1 1 {root_start} uid=1 euid=2 suid=3",
     "1 1 2 fork 2",
     "2 1 3 exec /a uid=1 euid=4294967294",
-    "0 3 1 root",
+    "0 3 1 {root_start}",
     "1 3 2 exec /a uid=1",
   ]))
   expect show(processes, none, 2).contains("  securebits   none\n  uids         1,2,3\n  granted ")
@@ -126,7 +126,7 @@ test "show gives the ids that a start gave, a fork copied or an exec set" {
 }
 
 test "show finds whichever process had the pid at that time" {
-  processes = replay(plan_of(["0 1 1 root", "1 1 2 fork 2", "2 2 1 exit", "3 1 3 fork 2"]))
+  processes = replay(plan_of(["0 1 1 {root_start}", "1 1 2 fork 2", "2 2 1 exit", "3 1 3 fork 2"]))
   expect show(processes, 1, 2).starts_with("process 2 /init, forked by 1 at 1 (line 2)\n")
   expect show(processes, 2, 2) == ""
   expect show(processes, 3, 2).starts_with("process 2 /init, forked by 1 at 3 (line 4)\n")
@@ -187,7 +187,7 @@ test "who agrees with the model" (story: Story) {
 }
 
 test "who begins a new row when a program execs itself" {
-  processes = replay(plan_of(["0 1 1 root", "1 1 2 exec /a uid=0", "2 1 3 exec /a uid=0"]))
+  processes = replay(plan_of(["0 1 1 {root_start}", "1 1 2 exec /a uid=0", "2 1 3 exec /a uid=0"]))
   expect rows_of(who(processes, :permitted, :checkpoint_restore, none)) == [
     "1 0 1 yes /init start of /init in 1 at 0 (line 1)",
     "1 1 2 yes /a exec of /a as root in 1 at 1 (line 2)",
@@ -196,7 +196,8 @@ test "who begins a new row when a program execs itself" {
 }
 
 test "who has a column of ids if any start gives them, even one that has no row" {
-  processes = replay(plan_of(["0 1 1 root uid=0 euid=0 suid=0", "1 1 2 exit", "2 2 1 root"]))
+  processes =
+    replay(plan_of(["0 1 1 {root_start} uid=0 euid=0 suid=0", "1 1 2 exit", "2 2 1 {root_start}"]))
   expect who(processes, :permitted, :kill, 2) == """
     PID  UIDS  FROM  UNTIL  EFFECTIVE  PROGRAM  GRANTED BY
     2    -     2     end    yes        /init    start of /init in 2 at 2 (line 3)
@@ -224,8 +225,8 @@ test "grew agrees with the model" (story: Story) {
 
 test "grew orders steps that are a nanosecond apart" {
   processes = replay(plan_of([
-    "0 1 1 root",
-    "0 2 1 root",
+    "0 1 1 {root_start}",
+    "0 2 1 {root_start}",
     "1799999999.123456789 1 2 capset permitted=all effective=all inheritable=kill",
     "1799999999.123456788 2 2 capset permitted=all effective=all inheritable=bpf",
   ]))
@@ -301,7 +302,7 @@ test "if check finds no tie, no answer depends on the threads' ids" (story: Stor
 
 test "check lists each of a process's ties once, and not times that are only close" {
   processes = replay(plan_of([
-    "0 1 1 root",
+    "0 1 1 {root_start}",
     "1799999999.123456781 1/2 1 drop bounding kill",
     "1799999999.123456781 1/3 1 drop bounding bpf",
     "1799999999.123456781 1/4 1 drop bounding chown",

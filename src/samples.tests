@@ -2,13 +2,13 @@
 import ./events
 import ./plan { Plan }
 
-// The fields of a `start` by root.
-pub const root =
+// The fields of a `start` by root, without its user ids.
+pub const root_fields =
   "permitted=all effective=all inheritable=none bounding=all ambient=none securebits=none"
 
-// In these lines, "root" stands for a `start` by root.
-pub fn trace(lines: [Str]) -> Text {
-  lines.map(line => "{line.replace(" root", " start /init {root}")}\n").join("")
-}
+// The whole event, for a test that doesn't care about the program's name.
+pub const root_start = "start /init {root_fields}"
+
+pub fn trace(lines: [Str]) -> Text { lines.map(line => "{line}\n").join("") }
 
 pub fn plan_of(lines: [Str]) -> Plan { Plan.of(events.parse(trace(lines))) }
