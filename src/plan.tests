@@ -1,9 +1,8 @@
-import ./events
 import ./model { Seed }
 import ./possible { Damage, damaged, is_possible, on_own_threads }
 import ./replay { replay }
-import ./samples { plan_of, root_start }
-import ./stories { Deed, Record, Story, text_of }
+import ./samples { plan_of, plan_of_records, root_start }
+import ./stories { Deed, Record, Story }
 
 // Gives each process's lines in the order of their turns, or what's wrong with the trace.
 fn planned(lines: Str) -> Text {
@@ -100,7 +99,7 @@ test "a lost or repeated event is found anywhere in a long thread" {
 
 // A trace that's accepted has to be replayed to its end, with each line applied once.
 fn is_accepted(records: [Record]) -> Bool {
-  plan = Plan.of(events.parse(text_of(records))) catch _ { return false }
+  plan = plan_of_records(records) catch _ { return false }
   processes = replay(plan) catch _ { panic("nothing cancels the replay") }
   applied = processes.flat_map(
     process => process.steps

@@ -1,8 +1,8 @@
 import concurrency_check { Call, Timing }
 import ./credentials { Credentials }
 import ./events
-import ./samples { plan_of, root_start }
-import ./stories { Host, Record, Story, host_after, text_of }
+import ./samples { plan_of, plan_of_records, root_start }
+import ./stories { Host, Record, Story, host_after }
 
 // What each process's bounding set ends as.
 fn final_bounding(lines: [Str]) -> List<Text> {
@@ -35,11 +35,9 @@ test "a child has the drops that other threads made before its fork, and no late
 
 test "an empty trace isn't replayed" { expect final_bounding([]) fails events.NoEvents {} }
 
-fn plan_for(records: [Record]) -> Plan { Plan.of(events.parse(text_of(records))) }
-
 test "every step of every process agrees with the model" (story: Story) {
   records = story.records()
-  processes = replay(plan_for(records))
+  processes = replay(plan_of_records(records))
   host = host_after(records)
   expect processes.size == host.histories.size
 
@@ -100,7 +98,7 @@ fn replay_under_watch(plan: Plan) {
 }
 
 test "the rules hold at every moment of a generated replay" (story: Story) {
-  replay_under_watch(plan_for(story.records()))
+  replay_under_watch(plan_of_records(story.records()))
 }
 
 test "the rules hold at every moment while threads fork and change one process at the same time" {
@@ -216,7 +214,7 @@ fn calls_of(plan: Plan, records: [Record], thread: Thread) -> List<Call<Record, 
 
 test "concurrent threads get the results of some sequential order of the trace" (story: Story) {
   records = story.records()
-  plan = plan_for(records)
+  plan = plan_of_records(records)
   with Lives = LifeTable.new(Frozen.of(plan)) {
     calls =
       concurrency_check.merge(tasks.map(plan.threads, thread => calls_of(plan, records, thread)))

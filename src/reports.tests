@@ -1,17 +1,11 @@
 // These compare the reports on generated traces with what the model's histories say.
-import ./events
 import ./model { Caps, Model }
-import ./plan { Plan }
 import ./replay { replay }
-import ./samples { plan_of, root_start }
+import ./samples { plan_of, plan_of_records, root_start }
 import ./secure_bits { SecureBit }
-import ./stories {
-  Host, Record, Snapshot, Story, bit_names, host_after, moments, names, seconds, text_of,
-}
+import ./stories { Host, Record, Snapshot, Story, bit_names, host_after, moments, names, seconds }
 
-fn replayed(story: Story) -> List<Process> { replay_of(story.records()) }
-
-fn replay_of(records: [Record]) -> List<Process> { replay(Plan.of(events.parse(text_of(records)))) }
+fn replayed(story: Story) -> List<Process> { replay(plan_of_records(story.records())) }
 
 fn set_in(model: Model, name: SetName) -> Caps {
   match name {
@@ -288,7 +282,8 @@ test "if check finds no tie, no answer depends on the threads' ids" (story: Stor
   processes = replayed(story)
   if doubts(processes).any(doubt => doubt.contains("has the same time")) { return }
 
-  flipped = replay_of(story.records().map(each => Record { ..each, tid: 9 - each.tid }))
+  flipped =
+    replay(plan_of_records(story.records().map(each => Record { ..each, tid: 9 - each.tid })))
   expect grew(flipped) == grew(processes)
   for name in SetName.all {
     expect who(flipped, name, :sys_module, none) == who(processes, name, :sys_module, none)

@@ -1,6 +1,7 @@
-// Short ways to write a trace in a test.
+// Short ways to write a trace in a test, and to make its plan.
 import ./events
 import ./plan { Plan }
+import ./stories { Record, text_of }
 
 // The fields of a `start` by root, without its user ids.
 pub const root_fields =
@@ -12,3 +13,5 @@ pub const root_start = "start /init {root_fields}"
 pub fn trace(lines: [Str]) -> Text { lines.map(line => "{line}\n").join("") }
 
 pub fn plan_of(lines: [Str]) -> Plan { Plan.of(events.parse(trace(lines))) }
+
+pub fn plan_of_records(records: [Record]) -> Plan { Plan.of(events.parse(text_of(records))) }
