@@ -1,5 +1,6 @@
 // A slow model of one process, written from capabilities(7), capset(2) and prctl(2). It has plain
-// Sets, four capabilities, and none of the real rules.
+// Sets, four capabilities, and none of the program's rules. Each `to_` method converts a value to
+// the program's own type.
 import ./capabilities { CapSet, Capability }
 import ./credentials { Capset, Change, Credentials, Exec, FileCaps }
 import ./secure_bits { SecureBit, SecureBits }
@@ -37,7 +38,7 @@ pub fn Pick.caps(self) -> Caps {
   caps
 }
 
-pub fn Pick.real(self) -> CapSet { CapSet.of(@caps().keys()) }
+pub fn Pick.to_cap_set(self) -> CapSet { CapSet.of(@caps().keys()) }
 
 pub data Model {
   permitted: Caps,
@@ -90,7 +91,7 @@ pub fn Seed.model(self) -> Model {
   }
 }
 
-pub fn Model.real(self) -> Credentials {
+pub fn Model.to_credentials(self) -> Credentials {
   Credentials.of(
     CapSet.of(@permitted.keys()),
     CapSet.of(@effective.keys()),
@@ -98,7 +99,7 @@ pub fn Model.real(self) -> Credentials {
     CapSet.of(@bounding.keys()),
     CapSet.of(@ambient.keys()),
     SecureBits.of(@bits.keys()),
-    @users.map(users => users.ids()),
+    @users.map(users => users.to_user_ids()),
   ) else panic("the model's sets fit each other")
 }
 
@@ -110,7 +111,7 @@ pub table User | id: u32 {
 
 pub data Users { real: User, effective: User, saved: User }
 
-fn Users.ids(self) -> UserIds {
+fn Users.to_user_ids(self) -> UserIds {
   UserIds { real: @real.id, effective: @effective.id, saved: @saved.id }
 }
 
@@ -123,7 +124,7 @@ pub data Launch { user: User, setuid_to: User?, is_setgid: Bool, no_new_privs: B
 
 pub fn Launch.effective_user(self) -> User { @setuid_to else @user }
 
-fn Launch.real(self) -> Exec {
+fn Launch.to_exec(self) -> Exec {
   Exec {
     program: "/bin/x",
     uid: @user.id,
@@ -131,8 +132,8 @@ fn Launch.real(self) -> Exec {
     is_setgid: @is_setgid,
     no_new_privs: @no_new_privs,
     file: @file.map(file => FileCaps {
-      permitted: file.permitted.real(),
-      inheritable: file.inheritable.real(),
+      permitted: file.permitted.to_cap_set(),
+      inheritable: file.inheritable.to_cap_set(),
       is_effective: file.is_effective,
     }),
   }
@@ -147,20 +148,20 @@ pub type Request =
   | securebits(Bits)
   | setuid(Users)
 
-pub fn Request.real(self) -> Change {
+pub fn Request.to_change(self) -> Change {
   match self {
-    :exec(launch) => :exec(launch.real())
+    :exec(launch) => :exec(launch.to_exec())
     :capset(permitted, effective, inheritable, bounding) => :capset(Capset {
-      permitted: permitted.real(),
-      effective: effective.real(),
-      inheritable: inheritable.real(),
-      bounding: bounding.map(pick => pick.real()),
+      permitted: permitted.to_cap_set(),
+      effective: effective.to_cap_set(),
+      inheritable: inheritable.to_cap_set(),
+      bounding: bounding.map(pick => pick.to_cap_set()),
     })
-    :drop_bounding(pick) => :drop_bounding(pick.real())
-    :drop_ambient(pick) => :drop_ambient(pick.real())
-    :raise_ambient(pick) => :raise_ambient(pick.real())
+    :drop_bounding(pick) => :drop_bounding(pick.to_cap_set())
+    :drop_ambient(pick) => :drop_ambient(pick.to_cap_set())
+    :raise_ambient(pick) => :raise_ambient(pick.to_cap_set())
     :securebits(bits) => :securebits(SecureBits.of(bits))
-    :setuid(users) => :setuid(users.ids())
+    :setuid(users) => :setuid(users.to_user_ids())
   }
 }
 

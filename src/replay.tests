@@ -49,7 +49,7 @@ test "every step of every process agrees with the model" (story: Story) {
 
     for at, step in process.steps {
       expected = history[at]
-      expect step.state.credentials == expected.model.real()
+      expect step.state.credentials == expected.model.to_credentials()
       expect step.state.image.program == expected.program
       expect (step.refusal is not none) == expected.is_refused
       for cap in expected.model.permitted {
@@ -195,7 +195,7 @@ fn fits(edit progress: Progress, call: Call<Record, Outcome>) -> Bool {
   progress.left.retain(other => other != record)
   progress.host.apply(record)
 
-  own = progress.host.latest(record.process)?.model.real() else return false
+  own = progress.host.latest(record.process)?.model.to_credentials() else return false
   call.result == Outcome { own, child: if record.deed is :fork { own } else { none } }
 }
 

@@ -243,12 +243,12 @@ fn tie_at(history: [Snapshot], at: Int) -> Text? {
     + "so the lower thread id went first"
 }
 
-// The model says which events are refused. It gives no reasons, so those come from the real rules.
+// The model says which events are refused. It gives no reasons, so those come from the program.
 fn refusal_at(history: [Snapshot], at: Int) -> Text? {
   Snapshot { record, model, is_refused, .. } = history[at]
   if not is_refused { return none }
   :ask(request) = record.deed else panic("only a change is refused")
-  _ = model.real().after(request.real()) catch refusal {
+  _ = model.to_credentials().after(request.to_change()) catch refusal {
     return "{record.subject()} was ignored, because {refusal.reason}"
   }
 
