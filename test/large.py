@@ -1,9 +1,9 @@
 #!/usr/bin/env python3
 """Runs each command of the built program, $PROGRAM, on large traces of several shapes."""
-import os
 import random
-import subprocess
 import sys
+
+from program import run
 
 EVENTS = int(sys.argv[1]) if len(sys.argv) > 1 else 200_000
 START = ("0 1 1 start /init permitted=all effective=all inheritable=none bounding=all"
@@ -15,24 +15,19 @@ def write_trace(lines):
         trace.writelines(line + "\n" for line in lines)
 
 
-def attempt(*arguments):
-    command = [os.environ["PROGRAM"], *arguments, "trace"]
-    return subprocess.run(command, capture_output=True, text=True, timeout=120)
-
-
-def run(*arguments):
-    done = attempt(*arguments)
-    assert (done.returncode, done.stderr) == (0, ""), (arguments, done.returncode, done.stderr)
+def answer(command):
+    done = run(f"{command} trace")
+    assert (done.returncode, done.stderr) == (0, ""), (command, done.returncode, done.stderr)
     return done.stdout.splitlines()
 
 
 def check(lines, running, holders, growths):
     random.Random(1).shuffle(lines)
     write_trace(lines)
-    assert run("check") == []
-    assert sum(line.startswith("process ") for line in run("show")) == running
-    assert {int(row.split()[0]) for row in run("who", "sys_module")[1:]} == holders
-    assert len(run("grew")[1:]) == growths
+    assert answer("check") == []
+    assert sum(line.startswith("process ") for line in answer("show")) == running
+    assert {int(row.split()[0]) for row in answer("who sys_module")[1:]} == holders
+    assert len(answer("grew")[1:]) == growths
 
 
 def busy_runtime():
@@ -82,7 +77,7 @@ def workers_leave_root():
         lines.append(f"{pid}.3 {pid} 3 setuid uid=0 euid=0 suid=0")
         lines.append(f"{pid}.4 {pid} 4 setuid uid={pid} euid={pid} suid={pid}")
     check(lines, 1 + len(workers), {1, *workers}, len(workers))
-    left = [row.split()[:2] for row in run("who", "sys_module", "--after", str(EVENTS))[1:]]
+    left = [row.split()[:2] for row in answer(f"who sys_module --after {EVENTS}")[1:]]
     assert left == [["1", "0,0,0"]] + [[f"{pid}", f"{pid},{pid},{pid}"] for pid in workers if pid % 2]
 
 
@@ -98,7 +93,7 @@ def containers_get_bounds():
         lines.append(f"{pid}.2 {pid} 2 exec /app uid=0")
     keepers = [pid for pid in children if pid % 2]
     check(lines, 1 + len(children), {1, *children}, 2 * len(keepers))
-    left = run("who", "sys_module", "--set", "bounding", "--after", str(EVENTS))[1:]
+    left = answer(f"who sys_module --set bounding --after {EVENTS}")[1:]
     assert [int(row.split()[0]) for row in left] == [1, *keepers]
 
 
@@ -108,8 +103,8 @@ def late_gap():
     del lines[-2]
     write_trace(lines)
     problem = f"line {EVENTS - 1}: thread 1/1 should be at event {EVENTS - 1}, not {EVENTS}"
-    for arguments in [["check"], ["show"], ["who", "sys_module"], ["grew"]]:
-        done = attempt(*arguments)
+    for command in ["check", "show", "who sys_module", "grew"]:
+        done = run(f"{command} trace")
         assert (done.returncode, done.stdout, done.stderr) == (2, "", f"capreplay: {problem}\n"), done
 
 

@@ -1,10 +1,10 @@
 #!/usr/bin/env python3
 """Compares the memory that the built program, $PROGRAM, takes with a long name and a short one."""
-import os
 import random
-import subprocess
 import sys
 from collections import Counter
+
+from program import run
 
 EVENTS = int(sys.argv[1]) if len(sys.argv) > 1 else 50_000
 MEGABYTE = 1 << 20
@@ -29,10 +29,9 @@ sys.exit(os.waitstatus_to_exitcode(status))
 """
 
 
-def run(command, trace):
+def measure(command, trace):
     """Returns the exit code, the answer, and the most memory that the program held."""
-    metered = [sys.executable, "-S", "-c", METER, os.environ["PROGRAM"], *command.split(), trace]
-    done = subprocess.run(metered, capture_output=True, text=True, timeout=120)
+    done = run(f"{command} {trace}", launcher=[sys.executable, "-S", "-c", METER])
     return done.returncode, done.stdout, int(done.stderr.splitlines()[-1])
 
 
@@ -41,8 +40,8 @@ def compare(lines, name, commands):
     write_trace("short", lines, SHORT)
     write_trace("long", lines, name)
     for command in commands:
-        short_code, short_answer, short_peak = run(command, "short")
-        code, answer, peak = run(command, "long")
+        short_code, short_answer, short_peak = measure(command, "short")
+        code, answer, peak = measure(command, "long")
         expected_code = 1 if command == "check" and answer else 0
         assert short_code == code == expected_code, (command, lines[:9], short_code, code)
         assert answer == short_answer.replace(SHORT, name), (command, lines[:9])

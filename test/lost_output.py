@@ -2,7 +2,8 @@
 """Runs each command of the built program, $PROGRAM, with an output that can't be written."""
 import os
 import signal
-import subprocess
+
+from program import run
 
 CERTAIN = ("0 1 1 start /init permitted=kill effective=none inheritable=none bounding=all"
            " ambient=none securebits=none\n"
@@ -31,20 +32,15 @@ def read_only():
     return open(os.devnull)
 
 
-def run(command, trace, stderr, stdout=subprocess.PIPE):
-    done = subprocess.run([os.environ["PROGRAM"], *command.split()], input=trace, text=True,
-                          stdout=stdout, stderr=stderr, timeout=60)
-    return done.returncode, done.stdout
-
-
 def expect_exits(command, trace, if_written, if_lost):
     """Standard output has to be the same, whatever becomes of standard error."""
-    code, answer = run(command, trace, subprocess.PIPE)
-    assert code == if_written, (command, trace, code)
+    written = run(command, trace)
+    assert written.returncode == if_written, (trace, written)
     for broken in [full_disk, pipe_with_no_reader, read_only]:
         with broken() as stderr:
-            outcome = run(command, trace, stderr)
-        assert outcome == (if_lost, answer), (command, trace, broken.__name__, outcome)
+            lost = run(command, trace, stderr=stderr)
+        assert (lost.returncode, lost.stdout) == (if_lost, written.stdout), (
+            trace, broken.__name__, lost)
 
 
 for command in QUESTIONS + ["check -"]:
@@ -57,10 +53,19 @@ for trace in [REFUSED, TIED, NEW_REAL_ID]:
 
 # Whatever a command line prints, losing it gives 3. A reader that goes away ends it as `| head` does.
 for command in HELP + ["who sys_module -", "show -", "grew -", "check -"]:
-    code, output = run(command, REFUSED, subprocess.PIPE)
-    assert code == (1 if command == "check -" else 0) and output, (command, code)
-    assert output.startswith("usage: ") == (command in HELP), (command, output)
+    written = run(command, REFUSED)
+    assert written.returncode == (1 if command == "check -" else 0) and written.stdout, written
+    assert written.stdout.startswith("usage: ") == (command in HELP), written
     for broken, if_lost in [(full_disk, 3), (read_only, 3), (pipe_with_no_reader, -signal.SIGPIPE)]:
         with broken() as stdout:
-            code, _ = run(command, REFUSED, subprocess.PIPE, stdout)
-        assert code == if_lost, (command, broken.__name__, code)
+            lost = run(command, REFUSED, stdout=stdout)
+        assert lost.returncode == if_lost, (broken.__name__, lost)
+        if if_lost == 3:
+            assert "the output is incomplete" in lost.stderr, (broken.__name__, lost)
+
+# An answer whose warning was lost is still the right one, here from a trace in a file.
+with open("doubtful", "w") as doubtful:
+    doubtful.write(REFUSED)
+with full_disk() as stderr:
+    lost = run("who kill doubtful", stderr=stderr)
+assert lost.returncode == 3 and "start of /init" in lost.stdout, lost

@@ -31,17 +31,3 @@ expect_text err 'no such file or folder'
 
 expect_exit 2 sh -c 'true | "$PROGRAM" check -'
 expect_text err 'no events'
-
-expect_exit 0 "$PROGRAM" --help
-expect_text out usage
-
-expect_exit 3 sh -c '"$PROGRAM" --help > /dev/full'
-expect_text err 'the output is incomplete'
-
-expect_exit 3 sh -c '"$PROGRAM" show trace > /dev/full'
-expect_text err 'the output is incomplete'
-
-# Linux would refuse the last event, so an answer about this trace comes with a warning.
-{ cat trace; echo '3 2 1 raise ambient kill'; } > doubtful
-expect_exit 3 sh -c '"$PROGRAM" who sys_module doubtful 2> /dev/full'
-expect_text out 'start of /init'
