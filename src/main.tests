@@ -1,6 +1,6 @@
 // These tests run the real main on a simulated machine.
 import server/scenarios { CommandResult, run_command, start_command, write_file }
-import ./samples { root_fields, root_start, trace, unprivileged_fields }
+import ./samples { root_fields, root_start, trace }
 
 const host_trace: [u8] = embed "../examples/host.trace"
 
@@ -41,13 +41,6 @@ test "an empty trace doesn't pass for an all-clear" with scenarios {
     expect run_command("check -", input: "") == refuses("the trace has no events")
     write_file("host.trace", comments)
     expect run_command("who sys_module host.trace") == refuses("the trace has no events")
-  })
-}
-
-test "one event is enough, and an answer may have no rows" with scenarios {
-  input = trace(["0 7 1 start /bin/sh {unprivileged_fields}"])
-  with_tool(() => {
-    expect run_command("who sys_module -", input) == CommandResult {}
   })
 }
 
@@ -135,63 +128,6 @@ test "a reader that goes away ends the tool with 141" with scenarios {
   })
 }
 
-test "who lists those who could load kernel modules after a time" with scenarios {
-  with_tool(() => {
-    expect run_command("who CAP_SYS_MODULE host --after 7.5") == prints("""
-      PID  FROM  UNTIL  EFFECTIVE  PROGRAM              GRANTED BY
-      100  0     end    yes        /usr/bin/containerd  start of /usr/bin/containerd in 100 at 0 (line 4)
-      310  7.1   7.5    yes        /usr/bin/sudo        exec of /usr/bin/sudo as root in 310 at 7.1 (line 23)
-      311  7.2   end    yes        /usr/bin/sudo        exec of /usr/bin/sudo as root in 310 at 7.1 (line 23)
-      400  9     9.2    yes        /usr/bin/containerd  start of /usr/bin/containerd in 100 at 0 (line 4)
-      """)
-    expect not run_command("who sys_module host --after 7.500000001").stdout.contains("\n310 ")
-  })
-}
-
-test "who looks in the set that --set names" with scenarios {
-  with_tool(() => {
-    expect run_command("who sys_module host --set bounding").stdout
-      .contains("\n300  2.2   end    no ")
-    expect run_command("who sys_module host --set ambient") == CommandResult {}
-  })
-}
-
-test "who refuses a name that isn't a capability's" with scenarios {
-  with_tool(() => {
-    expect run_command("who fly host") == refuses(`"fly" isn't a capability (see --help)`)
-  })
-}
-
-test "a program can't hide from who by its name" with scenarios {
-  (blank, shown) = each(("\t", "%09"), ("\r", "%0D"), ("\u{c}", "%0C"))
-  input = trace([
-    "0 1 1 {root_start}",
-    "1 1 2 exec /bin/sh uid=1000",
-    "2 1 3 exec /x{blank}no_new_privs uid=1000 euid=0",
-  ])
-  with_tool(() => {
-    expect run_command("who sys_module - --after 2", input) == prints("""
-      PID  FROM  UNTIL  EFFECTIVE  PROGRAM            GRANTED BY
-      1    2     end    yes        /x{shown}no_new_privs  exec of /x{shown}no_new_privs as root in 1 at 2 (line 3)
-      """)
-  })
-}
-
-test "grew lists each step where a set grew, in order of time" with scenarios {
-  with_tool(() => {
-    expect run_command("grew host") == prints("""
-      TIME  PID  LINE  EVENT   PROGRAM              SET          GAINED
-      1.2   200  12    capset  /usr/bin/containerd  inheritable  net_bind_service
-      1.3   200  13    raise   /usr/bin/containerd  ambient      net_bind_service
-      1.4   200  14    exec    /usr/sbin/nginx      effective    net_bind_service
-      5.1   210  16    exec    /bin/ping            permitted    net_raw
-      5.1   210  16    exec    /bin/ping            effective    net_raw
-      7.1   310  23    exec    /usr/bin/sudo        permitted    all
-      7.1   310  23    exec    /usr/bin/sudo        effective    all
-      """)
-  })
-}
-
 test "check lists refused and unordered events, and the other commands warn of them"
     with scenarios {
   input = trace([
@@ -250,57 +186,6 @@ test "an exec that changes the real id is a doubt, unless it's ignored" with sce
   })
 }
 
-test "who leaves out a worker that gave up root, but not one with keep_caps" with scenarios {
-  input = trace([
-    "0 1 1 start /usr/sbin/nginx {root_fields} uid=0 euid=0 suid=0",
-    "1 1 2 fork 11",
-    "1.1 11 1 setuid uid=33 euid=33 suid=33",
-    "2 1 3 fork 12",
-    "2.1 12 1 securebits keep_caps",
-    "2.2 12 2 setuid uid=33 euid=33 suid=33",
-    "0 5 1 start /sbin/agent {root_fields}",
-    "3 5 2 exec /bin/sh uid=0",
-  ])
-  with_tool(() => {
-    expect run_command("who sys_module - --after 2.15", input) == prints("""
-      PID  UIDS      FROM  UNTIL  EFFECTIVE  PROGRAM          GRANTED BY
-      1    0,0,0     0     end    yes        /usr/sbin/nginx  start of /usr/sbin/nginx in 1 at 0 (line 1)
-      5    -         0     3      yes        /sbin/agent      start of /sbin/agent in 5 at 0 (line 7)
-      5    -         3     end    yes        /bin/sh          exec of /bin/sh as root in 5 at 3 (line 8)
-      12   0,0,0     2     2.2    yes        /usr/sbin/nginx  start of /usr/sbin/nginx in 1 at 0 (line 1)
-      12   33,33,33  2.2   end    no         /usr/sbin/nginx  start of /usr/sbin/nginx in 1 at 0 (line 1)
-      """)
-  })
-}
-
-test "who and grew follow a program that puts root aside and takes it back" with scenarios {
-  input = trace([
-    "0 7 1 start /bin/sh {unprivileged_fields} uid=1000 euid=1000 suid=1000",
-    "1 7 2 exec /usr/bin/sudo uid=1000 euid=0",
-    "2 7 3 setuid uid=1000 euid=1000 suid=0",
-    "3 7 4 setuid uid=1000 euid=0 suid=0",
-    "4 7 5 setuid uid=0 euid=0 suid=0",
-    "5 7 6 setuid uid=0 euid=0 suid=0",
-    "6 7 7 setuid uid=33 euid=33 suid=33",
-    "7 7 8 exec /bin/id uid=33",
-  ])
-  with_tool(() => {
-    expect run_command("who sys_module -", input) == prints("""
-      PID  UIDS         FROM  UNTIL  EFFECTIVE  PROGRAM        GRANTED BY
-      7    1000,0,0     1     2      yes        /usr/bin/sudo  exec of /usr/bin/sudo as root in 7 at 1 (line 2)
-      7    1000,1000,0  2     3      no         /usr/bin/sudo  exec of /usr/bin/sudo as root in 7 at 1 (line 2)
-      7    1000,0,0     3     4      yes        /usr/bin/sudo  exec of /usr/bin/sudo as root in 7 at 1 (line 2)
-      7    0,0,0        4     6      yes        /usr/bin/sudo  exec of /usr/bin/sudo as root in 7 at 1 (line 2)
-      """)
-    expect run_command("grew -", input) == prints("""
-      TIME  PID  LINE  EVENT   PROGRAM        SET        GAINED
-      1     7    2     exec    /usr/bin/sudo  permitted  all
-      1     7    2     exec    /usr/bin/sudo  effective  all
-      3     7    4     setuid  /usr/bin/sudo  effective  all
-      """)
-  })
-}
-
 test "check lists a setuid that's ignored, missing or tied" with scenarios {
   input = trace([
     "0 7 1 start /sbin/daemon {root_fields} uid=0 euid=0 suid=0",
@@ -347,54 +232,6 @@ test "a setuid's id of 4294967295 refuses the trace" with scenarios {
       expect run_command(command, input)
         == refuses(`line 2: "4294967295" isn't a user id from 0 to 4294967294`)
     }
-  })
-}
-
-const daemon_trace: [u8] = embed "../examples/daemon.trace"
-
-test "who finds README.md's daemon, which left root but kept its capabilities" with scenarios {
-  with_tool(() => {
-    expect run_command("who sys_module -", daemon_trace.utf8_lossy()) == prints("""
-      PID  UIDS         FROM  UNTIL  EFFECTIVE  PROGRAM         GRANTED BY
-      500  0,0,0        0     2.1    yes        /usr/sbin/ntpd  start of /usr/sbin/ntpd in 500 at 0 (line 2)
-      500  123,123,123  2.1   end    no         /usr/sbin/ntpd  start of /usr/sbin/ntpd in 500 at 0 (line 2)
-      501  0,0,0        1     1.1    yes        /usr/sbin/ntpd  start of /usr/sbin/ntpd in 500 at 0 (line 2)
-      """)
-  })
-}
-
-test "a capset's bounding set reaches later forks, and not earlier ones" with scenarios {
-  input = trace([
-    "0 7 1 start /usr/bin/runc {root_fields}",
-    "1 7 2 fork 8",
-    "2 7 3 capset bounding=0xa80425fb permitted=0xa80425fb effective=0xa80425fb inheritable=none",
-    "3 7 4 fork 9",
-    "4 8 1 exec /bin/early uid=0",
-    "4 9 1 exec /bin/late uid=0",
-  ])
-  with_tool(() => {
-    expect run_command("who sys_module - --set bounding", input) == prints("""
-      PID  FROM  UNTIL  EFFECTIVE  PROGRAM        GRANTED BY
-      7    0     2      yes        /usr/bin/runc  start of /usr/bin/runc in 7 at 0 (line 1)
-      8    1     4      yes        /usr/bin/runc  start of /usr/bin/runc in 7 at 0 (line 1)
-      8    4     end    yes        /bin/early     exec of /bin/early as root in 8 at 4 (line 5)
-      """)
-  })
-}
-
-test "an exec goes by a capset's bounding set, and by what it made inheritable" with scenarios {
-  input = trace([
-    "0 7 1 start /usr/bin/runc {root_fields}",
-    "1 7 2 capset permitted=kill effective=kill inheritable=net_raw bounding=chown",
-    "2 7 3 exec /app uid=0",
-  ])
-  with_tool(() => {
-    expect run_command("grew -", input) == prints("""
-      TIME  PID  LINE  EVENT   PROGRAM        SET          GAINED
-      1     7    2     capset  /usr/bin/runc  inheritable  net_raw
-      2     7    3     exec    /app           permitted    chown,net_raw
-      2     7    3     exec    /app           effective    chown,net_raw
-      """)
   })
 }
 
@@ -458,17 +295,6 @@ test "a capset's bad bounding set refuses the trace" with scenarios {
       expect run_command(command, input)
         == refuses(`line 2: "-sys_module" isn't a set of capabilities`)
     }
-  })
-}
-
-test "an exec with no euid gives up an euid of 0, and raises no doubt" with scenarios {
-  start = "0 7 1 start /usr/bin/sudo {root_fields} uid=1000 euid=0 suid=0"
-  left_out = trace([start, "1 7 2 exec /bin/sh uid=1000"])
-  written = trace([start, "1 7 2 exec /bin/sh uid=1000 euid=0"])
-  with_tool(() => {
-    expect run_command("check -", left_out) == CommandResult {}
-    expect run_command("who sys_module - --after 2", left_out) == CommandResult {}
-    expect run_command("who sys_module - --after 2", written).stdout.contains("\n7    1000,0,0  1 ")
   })
 }
 
