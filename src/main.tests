@@ -1,6 +1,6 @@
-// These tests run the real main on a simulated machine.
-import server/scenarios { CommandResult, run_command, start_command, write_file }
-import ./samples { root_fields, root_start, trace }
+// These tests run the real main on a simulated machine. This file has their helpers, and tests the
+// command line. The tests of what each command answers are in commands/.
+import server/scenarios { CommandResult, run_command, start_command }
 
 const host_trace: [u8] = embed "../examples/host.trace"
 
@@ -19,77 +19,6 @@ pub fn warning(count: Str) -> Text { "capreplay: warning: check lists {count} ab
 
 pub fn refuses(message: Str) -> CommandResult {
   CommandResult { exit_code: 2, stderr: "capreplay: {message}\n" }
-}
-
-test "a trace that can't be replayed gives no answer" with scenarios {
-  with_tool(() => {
-    expect run_command("show x") == refuses(`"x": no such file or folder`)
-    expect run_command("show -", input: "1 1 1 jump\n")
-      == refuses(`line 1: "jump" isn't a kind of event`)
-    expect run_command("show -", input: trace(["0 1 1 {root_start}", "1 1 3 exit"]))
-      == refuses("line 2: thread 1/1 should be at event 2, not 3")
-  })
-}
-
-test "an option's value has to be of its kind" with scenarios {
-  with_tool(() => { expect run_command("show host --at noon").exit_code == 2 })
-}
-
-test "an empty trace doesn't pass for an all-clear" with scenarios {
-  comments = "# TIME PID[/TID] SEQUENCE EVENT\n\n# the recorder stopped here\n"
-  with_tool(() => {
-    expect run_command("check -", input: "") == refuses("the trace has no events")
-    write_file("host.trace", comments)
-    expect run_command("who sys_module host.trace") == refuses("the trace has no events")
-  })
-}
-
-const commands: List<Text> = ["show -", "who sys_module -", "grew -", "check -"]
-
-table Skipped      | line: Str {
-  empty            | ""
-  blanks           | " \t"
-  carriage_return  | "\r"
-  comment          | "# recorded today"
-  indented_comment | "\t #"
-  event_in_comment | "#0 1 1 exit"
-}
-
-test "every command answers just if there's an event among the skipped lines" (
-  skipped: List<Skipped>,
-  at: u8,
-) with scenarios {
-  lines = skipped.map(each => "{each.line}\n")
-  var with_event = copy lines
-  with_event.insert(Int(at) % (lines.size + 1), trace(["0 1 1 {root_start}"]))
-  with_tool(() => {
-    for command in commands {
-      for input in [lines.join(""), copy lines.join("").trim_suffix("\n")] {
-        expect run_command(command, input) == refuses("the trace has no events")
-      }
-
-      expect run_command(command, with_event.join(""))
-        is CommandResult { exit_code: 0, stderr: "", .. }
-    }
-  })
-}
-
-test "a set that begins with a removal doesn't pass for the empty set" with scenarios {
-  sets = "permitted=-sys_boot effective=none inheritable=none bounding=-sys_boot ambient=none"
-  all_but_one = trace(["0 1 1 start /sbin/init {sets} securebits=none", "1 1 2 exec /bin/sh uid=0"])
-  drop = trace(["0 1 1 {root_start}", "1 1 2 drop bounding -sys_module"])
-  exec = trace([
-    "0 1 1 {root_start}",
-    "1 1 2 capset permitted=none effective=none inheritable=none",
-    "2 1 3 exec /bin/tool uid=1000 file_permitted=-kill,all",
-  ])
-  with_tool(() => {
-    expect run_command("who sys_module -", all_but_one)
-      == refuses(`line 1: "-sys_boot" isn't a set of capabilities`)
-    expect run_command("check -", drop)
-      == refuses(`line 2: "-sys_module" isn't a set of capabilities`)
-    expect run_command("grew -", exec) == refuses(`line 3: "-kill,all" isn't a set of capabilities`)
-  })
 }
 
 test "help lists the commands" with scenarios {
@@ -120,53 +49,8 @@ test "a command's help is printed whole, however it's asked for" with scenarios 
   })
 }
 
-test "a reader that goes away ends the tool with 141" with scenarios {
-  with_tool(() => {
-    process = start_command(each("show host", "--help"))
-    process.close_output()
-    expect process.wait_for_exit(1m) == 141
-  })
-}
-
-test "a setuid is refused where no start gave the ids, even after an exec" with scenarios {
-  input = trace([
-    "0 1 1 start /sbin/init {root_fields}",
-    "1 1 2 fork 2",
-    "2 2 1 exec /bin/sh uid=0",
-    "3 2 2 setuid uid=33 euid=33 suid=33",
-  ])
-  with_tool(() => {
-    for command in commands {
-      expect run_command(command, input)
-        == refuses("line 4: process 2 has a setuid, but the start at line 1 gives no user ids")
-    }
-  })
-}
-
-test "a setuid's id of 4294967295 refuses the trace" with scenarios {
-  input = trace([
-    "0 1 1 start /sbin/init {root_fields} uid=0 euid=0 suid=0",
-    "1 1 2 setuid uid=4294967295 euid=33 suid=4294967295",
-  ])
-  with_tool(() => {
-    for command in commands {
-      expect run_command(command, input)
-        == refuses(`line 2: "4294967295" isn't a user id from 0 to 4294967294`)
-    }
-  })
-}
-
-test "a capset's bad bounding set refuses the trace" with scenarios {
-  input = trace([
-    "0 7 1 start /usr/bin/runc {root_fields}",
-    "1 7 2 capset permitted=kill effective=kill inheritable=none bounding=-sys_module",
-  ])
-  with_tool(() => {
-    for command in commands {
-      expect run_command(command, input)
-        == refuses(`line 2: "-sys_module" isn't a set of capabilities`)
-    }
-  })
+test "an option's value has to be of its kind" with scenarios {
+  with_tool(() => { expect run_command("show host --at noon").exit_code == 2 })
 }
 
 test "each option is refused a second time, however it's written" with scenarios {
@@ -190,20 +74,10 @@ test "each option is refused a second time, however it's written" with scenarios
   })
 }
 
-test "an exec's id of 4294967295 refuses the trace, since it could hide a root shell"
-    with scenarios {
-  ids_unknown = trace(["0 7 1 {root_start}", "1 7 2 exec /bin/sh uid=4294967295"])
-  ids_known = trace([
-    "0 7 1 {root_start} uid=0 euid=0 suid=0",
-    "1 7 2 exec /bin/sh uid=0 euid=4294967294",
-    "2 7 3 exec /bin/su uid=0 euid=4294967295",
-  ])
-  problem = `"4294967295" isn't a user id from 0 to 4294967294`
+test "a reader that goes away ends the tool with 141" with scenarios {
   with_tool(() => {
-    expect run_command("who sys_module - --after 2", ids_unknown) == refuses("line 2: {problem}")
-    for command in commands {
-      expect run_command(command, ids_unknown) == refuses("line 2: {problem}")
-      expect run_command(command, ids_known) == refuses("line 3: {problem}")
-    }
+    process = start_command(each("show host", "--help"))
+    process.close_output()
+    expect process.wait_for_exit(1m) == 141
   })
 }
