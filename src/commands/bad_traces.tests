@@ -15,6 +15,23 @@ test "a trace that can't be replayed gives no answer" with scenarios {
   })
 }
 
+test "processes that fork each other refuse the trace" with scenarios {
+  input = trace(["0 7 1 {root_start}", "2 8 1 fork 9", "2 9 1 fork 8"])
+  with_tool(() => {
+    expect run_command("check -", input)
+      == refuses("line 3: process 8 doesn't descend from one that has a start")
+  })
+}
+
+test "a comment that's cut short is reported, unless the trace has no events" with scenarios {
+  cut = "# the recorder stopped he"
+  with_tool(() => {
+    expect run_command("check -", "# recorded today\n{cut}") == refuses("the trace has no events")
+    expect run_command("check -", "0 7 1 {root_start}\n{cut}")
+      == refuses("line 2: the line has no newline, so it may have been cut short")
+  })
+}
+
 test "an empty trace doesn't pass for an all-clear" with scenarios {
   comments = "# TIME PID[/TID] SEQUENCE EVENT\n\n# the recorder stopped here\n"
   with_tool(() => {

@@ -41,6 +41,29 @@ test "events with the same time raise no doubt if their order is known or can't 
   with_tool(() => { expect run_command("check -", input) == CommandResult {} })
 }
 
+test "check says why Linux would have refused each event" with scenarios {
+  input = trace([
+    "0 7 1 start /init permitted=all effective=all inheritable=kill bounding=all,-bpf ambient=none securebits=none",
+    "1 7 2 securebits no_cap_ambient_raise,noroot_locked",
+    "2 7 3 raise ambient kill",
+    "3 7 4 raise ambient chown",
+    "4 7 5 securebits noroot,noroot_locked",
+    "5 7 6 exec /bin/trace uid=0 file_permitted=bpf file_effective",
+    "6 7 7 capset permitted=all effective=all inheritable=bpf",
+    "7 7 8 capset permitted=all effective=all inheritable=kill bounding=all",
+  ])
+  with_tool(() => {
+    expect run_command("check -", input) == finds("""
+      line 3: the raise by 7/7 was ignored, because no_cap_ambient_raise is set
+      line 4: the raise by 7/7 was ignored, because the capability isn't both permitted and inheritable
+      line 5: the securebits by 7/7 was ignored, because it changes a security bit that's locked
+      line 6: the exec by 7/7 was ignored, because the program wouldn't get all of its file's permitted set
+      line 7: the capset by 7/7 was ignored, because it makes a capability inheritable that isn't in the bounding set
+      line 8: the capset by 7/7 was ignored, because it adds to the bounding set
+      """)
+  })
+}
+
 test "a capset needs setpcap to change the bounding set, but not to repeat it" with scenarios {
   input = trace([
     "0 7 1 start /usr/bin/runc {root_fields}",

@@ -47,6 +47,40 @@ test "show lists a process from its birth until its exit" with scenarios {
   })
 }
 
+test "show credits the exec whose grant the ambient set carried" with scenarios {
+  input = trace([
+    "0 7 1 start /bin/sh {unprivileged_fields}",
+    "1 7 2 exec /bin/launch uid=1000 file_permitted=kill,net_raw file_effective",
+    "2 7 3 capset permitted=kill,net_raw effective=none inheritable=kill,net_raw",
+    "3 7 4 raise ambient kill,net_raw",
+    "4 7 5 exec /bin/a uid=1000",
+    "5 7 6 fork 8",
+    "6 7 7 exec /bin/wall uid=1000 setgid",
+    "6 8 1 drop ambient net_raw",
+    "7 8 2 exec /bin/b uid=1000",
+  ])
+  with_tool(() => {
+    expect run_command("show -", input) == prints("""
+      process 7 /bin/wall, first seen at 0 (line 1)
+        permitted    none
+        effective    none
+        inheritable  kill,net_raw
+        bounding     all
+        ambient      none
+        securebits   none
+
+      process 8 /bin/b, forked by 7 at 5 (line 6)
+        permitted    kill
+        effective    kill
+        inheritable  kill,net_raw
+        bounding     all
+        ambient      kill
+        securebits   none
+        granted      kill by exec of /bin/launch with file capabilities in 7 at 1 (line 2)
+      """)
+  })
+}
+
 test "a removal after a set's first item takes from what's before it" with scenarios {
   input = trace([
     "0 1 1 {root_start}",

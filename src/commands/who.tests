@@ -52,6 +52,26 @@ test "a program can't hide from who by its name" with scenarios {
   })
 }
 
+test "who tells apart the lives of a reused pid, and lets a long name jut out" with scenarios {
+  input = trace([
+    "0 1 1 {root_start} uid=0 euid=0 suid=0",
+    "1 1 2 fork 5",
+    "2 5 1 exec /opt/vendor/a-very-long-folder-name/and-another-one/agent uid=0",
+    "3 5 2 exit",
+    "4 1 3 fork 5",
+    "5 5 1 exec /x\tno_new_privs uid=0",
+  ])
+  with_tool(() => {
+    expect run_command("who sys_module - --after 3", input) == prints("""
+      PID  UIDS   FROM  UNTIL  EFFECTIVE  PROGRAM            GRANTED BY
+      1    0,0,0  0     end    yes        /init              start of /init in 1 at 0 (line 1)
+      5    0,0,0  2     3      yes        /opt/vendor/a-very-long-folder-name/and-another-one/agent  exec of /opt/vendor/a-very-long-folder-name/and-another-one/agent as root in 5 at 2 (line 3)
+      5    0,0,0  4     5      yes        /init              start of /init in 1 at 0 (line 1)
+      5    0,0,0  5     end    yes        /x%09no_new_privs  exec of /x%09no_new_privs as root in 5 at 5 (line 6)
+      """)
+  })
+}
+
 test "a capset's bounding set reaches later forks, and not earlier ones" with scenarios {
   input = trace([
     "0 7 1 start /usr/bin/runc {root_fields}",
