@@ -1,115 +1,71 @@
 // The history of one process: its state after each of its events.
 import ./capabilities { CapSet, Capability, operations_match_membership, within_is_transitive }
 import ./credentials { Credentials, Exec, Refusal }
-import ./events { Event }
+import ./events { Event, Time }
 
 pub type Source = start | root | file
 
-// An event that put capabilities in a permitted set. It may be an ancestor's. Every exec that
-// carries a Grant copies it, so it mustn't own anything as long as a program's name.
-pub data Grant { capabilities: CapSet, source: Source, event: Frozen<Event> }
-
-pub fn Grant.program(self) -> Str {
-  match @event.action {
-    :start(program, _) => program
-    :change(:exec(exec)) => exec.program
-    else => panic("only a start or an exec grants anything")
-  }
+// The start or exec that gave a process its permitted set. It may be an ancestor's. Every exec that
+// carries a Grant copies it, so the program's name, which may be long, is shared.
+pub data Grant {
+  capabilities: CapSet,
+  source: Source,
+  program: Frozen<Text>,
+  pid: u32,
+  time: Time,
+  line: Int,
 }
 
-// What the latest exec left. Its grants go from the latest to the earliest.
-pub data Image { program: Text, grants: List<Grant> }
+fn Grant.new(capabilities: CapSet, source: Source, program: Frozen<Text>, event: Event) -> Grant {
+  Grant { capabilities, source, program, pid: event.pid, time: event.time, line: event.line }
+}
+
+// What the latest exec left.
+pub data Image { program: Frozen<Text>, grant: Grant }
 
 // All that a fork hands to the child.
 pub type State { pub readonly credentials: Credentials, pub readonly image: Frozen<Image> }
-  // Each permitted capability is credited to just one start or exec.
-  claim every capability: Capability {
-    if @credentials.permitted.has(capability) { credits(@image.grants, capability) == 1 }
-  }
+  // One start or exec granted all that's permitted, and so has all of the credit.
+  claim @credentials.permitted.is_within(@image.grant.capabilities)
 
-spec fn credits(grants: [Grant], capability: Capability) -> Int {
-  grants.count(grant => grant.capabilities.has(capability))
-}
-
-pub fn State.at_start(event: Frozen<Event>, program: Str, credentials: Credentials) -> State {
-  grant = Grant { capabilities: credentials.permitted, source: :start, event }
-  State { credentials, image: Frozen.of(Image { program, grants: [grant] }) }
+pub fn State.at_start(event: Frozen<Event>, name: Str, credentials: Credentials) -> State {
+  program = Frozen.of(copy name)
+  grant = Grant(credentials.permitted, :start, program, event.value)
+  State { credentials, image: Frozen.of(Image { program, grant }) }
 }
 
 // Returns none if the capability isn't permitted.
 pub fn State.grant_of(self, capability: Capability) -> read Grant? {
-  if not @credentials.permitted.has(capability) { return none }
-  @image.grants.first_where(grant => grant.capabilities.has(capability))
-    else panic("whatever is permitted has been granted")
+  if @credentials.permitted.has(capability) { @image.grant } else { none }
 }
 
 fn State.after(self, event: Frozen<Event>) -> State fails Refusal {
   :change(change) = event.action else return self
   credentials = @credentials.after(change)
-  image = if change is :exec(exec) {
-    Frozen.of(@image_after(event, exec, credentials.ambient))
-  } else {
-    @image
-  }
-
-  prove every capability: Capability {
-    if credentials.permitted.has(capability) { credits(image.grants, capability) == 1 }
-  } by {
-    if change is :exec(exec) {
-      operations_match_membership(@credentials.granted_by(exec), credentials.ambient, capability)
-    } else {
-      // Any other change keeps the grants, and can only shrink the permitted set.
-      operations_match_membership(credentials.permitted, @credentials.permitted, capability)
-    }
+  image = if change is :exec(exec) { Frozen.of(@image_after(event.value, exec)) } else { @image }
+  prove credentials.permitted.is_within(image.grant.capabilities) by {
+    within_is_transitive(credentials.permitted, @credentials.permitted, @image.grant.capabilities)
   }
 
   State { credentials, image }
 }
 
-// What the exec doesn't grant itself is carried by the ambient set, and keeps its earlier grant.
-fn State.image_after(self, event: Frozen<Event>, exec: Exec, ambient: CapSet) -> Image {
-  proved require ambient.is_within(@credentials.permitted)
-  claim result.program == exec.program
-  claim every capability: Capability {
-    credits(result.grants, capability)
-      == Int(@credentials.granted_by(exec).has(capability) or ambient.has(capability))
+// An exec that grants anything either clears the ambient set or grants all of it, so it takes all
+// of the credit. After any other, just the ambient set is permitted, and keeps its earlier grant.
+fn State.image_after(self, event: Event, exec: Exec) -> Image {
+  claim result.program.value == exec.program
+  claim if @credentials.granted_by(exec).is_empty() {
+    result.grant == @image.grant
+  } else {
+    result.grant.capabilities == @credentials.granted_by(exec) and result.grant.line == event.line
   }
 
+  program = Frozen.of(exec.program)
   granted = @credentials.granted_by(exec)
+  if granted.is_empty() { return Image { program, grant: @image.grant } }
+
   source: Source = if @credentials.runs_as_root(exec) { :root } else { :file }
-  var grants: List<Grant> = [Grant { capabilities: granted, source, event }]
-  for at, earlier in @image.grants {
-    invariant every capability: Capability {
-      credits(grants, capability)
-        == if granted.has(capability) {
-          1
-        } else if ambient.has(capability) {
-          credits(@image.grants[..at], capability)
-        } else {
-          0
-        }
-    }
-
-    carried = earlier.capabilities.intersection(ambient).without(granted)
-    prove every capability: Capability {
-      carried.has(capability)
-        == (earlier.capabilities.has(capability)
-          and ambient.has(capability)
-          and not granted.has(capability))
-    }
-
-    prove every capability: Capability {
-      if carried.is_empty() { not carried.has(capability) }
-    }
-
-    if not carried.is_empty() { grants.push(Grant { ..earlier, capabilities: carried }) }
-  }
-
-  prove every capability: Capability {
-    if ambient.has(capability) { @credentials.permitted.has(capability) }
-  }
-
-  Image { program: exec.program, grants }
+  Image { program, grant: Grant(granted, source, program, event) }
 }
 
 pub data Step { event: Frozen<Event>, state: State, refusal: Refusal? = none }
@@ -124,7 +80,7 @@ pub spec fn Step.follows(self, before: State) -> Bool {
   @refusal is none
     and @state.credentials == credentials
     and if change is :exec(exec) {
-      @state.image.program == exec.program
+      @state.image.program.value == exec.program
     } else {
       @state.image == before.image
     }

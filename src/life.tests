@@ -15,7 +15,7 @@ fn life_of(actions: [Str]) -> Life {
 }
 
 fn origin(life: Life, capability: Capability) -> Text? {
-  life.state().grant_of(capability).map(grant => "{grant.source.name} {grant.program()}")
+  life.state().grant_of(capability).map(grant => "{grant.source.name} {grant.program.value}")
 }
 
 test "a capability is credited to the latest exec that granted it" {
@@ -35,7 +35,7 @@ test "an ambient capability keeps its grant through later execs" {
     "exec /b uid=7",
     "exec /c uid=7",
   ])
-  expect life.state().image.program == "/c"
+  expect life.state().image.program.value == "/c"
   expect origin(life, :kill) == "file /a"
   expect origin(life, :bpf) is none
 }

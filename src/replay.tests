@@ -50,10 +50,10 @@ test "every step of every process agrees with the model" (story: Story) {
     for at, step in process.steps {
       expected = history[at]
       expect step.state.credentials == expected.model.to_credentials()
-      expect step.state.image.program == expected.program
+      expect step.state.image.program.value == expected.program
       expect (step.refusal is not none) == expected.is_refused
       for cap in expected.model.permitted {
-        expect step.state.grant_of(cap)?.event.line == expected.granted_at.get(cap)
+        expect step.state.grant_of(cap)?.line == expected.granted_at.get(cap)
       }
     }
   }

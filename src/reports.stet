@@ -42,7 +42,8 @@ pub fn show(processes: [Process], at: Time?, pid: u32?) -> Text {
 fn describe(process: Process, state: State) -> Text {
   birth = process.steps[0].event
   origin = if birth.action is :fork(_) { "forked by {birth.pid}" } else { "first seen" }
-  var text = "process {process.pid} {state.image.program}, {origin} {when(birth.value)}\n"
+  var text =
+    "process {process.pid} {state.image.program.value}, {origin} {when(birth.time, birth.line)}\n"
   for name in SetName.all {
     text.add(field(name.name, state.credentials.set(name).text()))
   }
@@ -50,11 +51,9 @@ fn describe(process: Process, state: State) -> Text {
   text.add(field("securebits", state.credentials.securebits.text()))
   if state.credentials.uids is some(uids) { text.add(field("uids", uids.text())) }
 
-  for grant in state.image.grants {
-    held = grant.capabilities.intersection(state.credentials.permitted)
-    if not held.is_empty() {
-      text.add(field("granted", "{held.text()} by {grantor(grant)}"))
-    }
+  permitted = state.credentials.permitted
+  if not permitted.is_empty() {
+    text.add(field("granted", "{permitted.text()} by {grantor(state.image.grant)}"))
   }
 
   text
@@ -74,7 +73,7 @@ pub fn who(processes: [Process], name: SetName, capability: Capability, after: T
         time_text(event.time),
         span.until(process.steps).map(time => time_text(time)) else "end",
         if state.credentials.effective.has(capability) { "yes" } else { "no" },
-        state.image.program,
+        state.image.program.value,
         state.grant_of(capability).map(grant => grantor(grant)) else "-",
       ]
       if has_uids { row.insert(1, state.credentials.uids?.text() else "-") }
@@ -103,7 +102,7 @@ pub fn grew(processes: [Process]) -> Text {
               "{process.pid}",
               "{event.line}",
               event.action.word(),
-              step.state.image.program,
+              step.state.image.program.value,
               name.name,
               gained.text(),
             ],
@@ -168,12 +167,12 @@ fn tabulate(take heading: List<Text>, take rows: List<List<Text>>) -> Text {
 
 fn grantor(grant: Grant) -> Text {
   how = match grant.source {
-    :start => "start of {grant.program()}"
-    :root => "exec of {grant.program()} as root"
-    :file => "exec of {grant.program()} with file capabilities"
+    :start => "start of {grant.program.value}"
+    :root => "exec of {grant.program.value} as root"
+    :file => "exec of {grant.program.value} with file capabilities"
   }
 
-  "{how} in {grant.event.pid} {when(grant.event.value)}"
+  "{how} in {grant.pid} {when(grant.time, grant.line)}"
 }
 
-fn when(event: Event) -> Text { "at {time_text(event.time)} (line {event.line})" }
+fn when(time: Time, line: Int) -> Text { "at {time_text(time)} (line {line})" }
