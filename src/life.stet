@@ -44,6 +44,7 @@ fn State.after(self, event: Frozen<Event>) -> State fails Refusal {
   credentials = @credentials.after(change)
   image = if change is :exec(exec) { Frozen.of(@image_after(event.value, exec)) } else { @image }
   prove credentials.permitted.is_within(image.grant.capabilities) by {
+    if change is :exec(exec) { @credentials.exec_rules(exec) }
     within_is_transitive(credentials.permitted, @credentials.permitted, @image.grant.capabilities)
   }
 
@@ -116,10 +117,6 @@ pub fn Life.apply(edit self, event: Frozen<Event>) {
   // It adds one step, and never rewrites the history.
   claim @steps.size == old @steps.size + 1 and @steps[old @steps.size].event == event
   claim every at in 0..old @steps.size { @steps[at] == (old @steps)[at] }
-
-  claim if event.action is not :change(:exec(_)) {
-    @state().credentials.permitted.is_within((old self).state().credentials.permitted)
-  }
 
   before = @state()
   spec latest_bounding = before.credentials.bounding
