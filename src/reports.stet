@@ -18,14 +18,7 @@ pub fn show(processes: [Process], at: Time?, pid: u32?) -> Text {
         any process in processes { process.steps[0].event.time <= time }
       })
 
-  if pid is some(wanted) and not processes.any(process => process.pid == wanted) {
-    fail NoProcess { pid: wanted }
-  }
-
-  // No event comes before its process's birth.
-  earliest =
-    processes.map(process => process.steps[0].event.time).min() else panic("a trace has an event")
-  if at is some(time) and time < earliest { fail BeforeTrace { time, earliest } }
+  refuse_unseen(processes, at, pid)
 
   var blocks = List<Text>()
   for process in processes {
@@ -37,6 +30,18 @@ pub fn show(processes: [Process], at: Time?, pid: u32?) -> Text {
   }
 
   blocks.join("\n")
+}
+
+// If the trace saw neither the pid nor the time, this reports the pid.
+fn refuse_unseen(processes: [Process], at: Time?, pid: u32?) {
+  if pid is some(wanted) and not processes.any(process => process.pid == wanted) {
+    fail NoProcess { pid: wanted }
+  }
+
+  // No event comes before its process's birth.
+  earliest =
+    processes.map(process => process.steps[0].event.time).min() else panic("a trace has an event")
+  if at is some(time) and time < earliest { fail BeforeTrace { time, earliest } }
 }
 
 fn describe(process: Process, state: State) -> Text {
