@@ -4,7 +4,7 @@ import ./credentials { SetName }
 import ./events { Event, Time, time_text }
 import ./host { Process }
 import ./life { Grant, State, Step }
-import ./queries
+import ./queries { Span }
 
 pub data NoProcess { pid: u32 }
 pub data BeforeTrace { time: Time, earliest: Time }
@@ -66,29 +66,41 @@ fn describe(process: Process, state: State) -> Text {
 
 fn field(name: Str, value: Str) -> Text { "  {name.pad_end(12)} {value}\n" }
 
+table WhoColumn | heading: Str {
+  pid           | "PID"
+  uids          | "UIDS"
+  from          | "FROM"
+  until         | "UNTIL"
+  effective     | "EFFECTIVE"
+  program       | "PROGRAM"
+  granted_by    | "GRANTED BY"
+}
+
 pub fn who(processes: [Process], name: SetName, capability: Capability, after: Time?) -> Text {
   has_uids = processes.any(process => process.steps[0].state.credentials.uids is not none)
+  columns = WhoColumn.all.filter(column => column != :uids or has_uids)
   var rows = List<List<Text>>()
   for process in processes {
     for span in queries.holdings(process.steps, name, capability) {
       if after is some(time) and not span.reaches(process.steps, time) { continue }
-      Step { event, state, .. } = process.steps[span.first]
-      var row: List<Text> = [
-        "{process.pid}",
-        time_text(event.time),
-        span.until(process.steps).map(time => time_text(time)) else "end",
-        if state.credentials.effective.has(capability) { "yes" } else { "no" },
-        state.image.program.value,
-        state.grant_of(capability).map(grant => grantor(grant)) else "-",
-      ]
-      if has_uids { row.insert(1, state.credentials.uids?.text() else "-") }
-      rows.push(row)
+      rows.push(columns.map(column => column.cell(process, span, capability)))
     }
   }
 
-  var heading: List<Text> = ["PID", "FROM", "UNTIL", "EFFECTIVE", "PROGRAM", "GRANTED BY"]
-  if has_uids { heading.insert(1, "UIDS") }
-  tabulate(heading, rows)
+  tabulate(columns.map(column => copy column.heading), rows)
+}
+
+fn WhoColumn.cell(self, process: Process, span: Span, capability: Capability) -> Text {
+  Step { event, state, .. } = process.steps[span.first]
+  match self {
+    :pid => "{process.pid}"
+    :uids => state.credentials.uids?.text() else "-"
+    :from => time_text(event.time)
+    :until => span.until(process.steps).map(time => time_text(time)) else "end"
+    :effective => if state.credentials.effective.has(capability) { "yes" } else { "no" }
+    :program => state.image.program.value
+    :granted_by => state.grant_of(capability).map(grant => grantor(grant)) else "-"
+  }
 }
 
 pub fn grew(processes: [Process]) -> Text {
