@@ -1,5 +1,5 @@
 // The text that each command prints.
-import ./capabilities { Capability }
+import ./capabilities { CapSet, Capability }
 import ./credentials { SetName }
 import ./events { Event, Time, time_text }
 import ./host { Process }
@@ -103,34 +103,39 @@ fn WhoColumn.cell(self, process: Process, span: Span, capability: Capability) ->
   }
 }
 
+// What one step added to one of a process's sets.
+data Growth { pid: u32, step: read Step, set: SetName, gained: CapSet }
+
 pub fn grew(processes: [Process]) -> Text {
-  var rows = List<(Time, List<Text>)>()
-  for process in processes {
-    for at, step in process.steps {
-      event = step.event.value
-      for name in SetName.all {
-        gained = queries.gained_at(process.steps, at, name)
-        if gained.is_empty() { continue }
-        rows.push(
-          (
-            event.time,
-            [
-              time_text(event.time),
-              "{process.pid}",
-              "{event.line}",
-              event.action.word(),
-              step.state.image.program.value,
-              name.name,
-              gained.text(),
-            ],
-          )
-        )
-      }
+  var growths = processes.flat_map(process => growths_of(process))
+  growths.sort_by(growth => growth.step.event.time)
+  heading: List<Text> = ["TIME", "PID", "LINE", "EVENT", "PROGRAM", "SET", "GAINED"]
+  tabulate(heading, growths.map(growth => growth.row()))
+}
+
+fn growths_of(process: Process) -> List<Growth> {
+  var growths = List<Growth>()
+  for at, step in process.steps {
+    for set in SetName.all {
+      gained = queries.gained_at(process.steps, at, set)
+      if not gained.is_empty() { growths.push(Growth { pid: process.pid, step, set, gained }) }
     }
   }
 
-  rows.sort_by(row => row.0)
-  tabulate(["TIME", "PID", "LINE", "EVENT", "PROGRAM", "SET", "GAINED"], rows.map(row => row.1))
+  growths
+}
+
+fn Growth.row(self) -> List<Text> {
+  Step { event, state, .. } = @step
+  [
+    time_text(event.time),
+    "{@pid}",
+    "{event.line}",
+    event.action.word(),
+    state.image.program.value,
+    @set.name,
+    @gained.text(),
+  ]
 }
 
 // Returns a line for each doubt, in the order of the trace's lines.
