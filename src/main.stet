@@ -57,7 +57,7 @@ data Answer { output: Text, exit_code: u8 }
 fn warn_and_report<E>(trace: cli.FileOrDash, report: fn([Process]) -> Text fails E) -> Answer {
   processes = load(trace)
   output = report(processes)
-  count = reports.doubts(processes).size
+  count = reports.doubt_lines(processes).size
   warning =
     "capreplay: warning: check lists {count.with_noun("doubt", "doubts")} about this trace\n"
   is_warning_lost = count > 0 and Stderr.write(warning) is not :done
@@ -75,7 +75,7 @@ fn answer(command: Command) -> Answer {
     }
     :grew(trace) => warn_and_report(trace, reports.grew)
     :check(trace) => {
-      doubts = reports.doubts(load(trace))
+      doubts = reports.doubt_lines(load(trace))
       Answer { output: doubts.join(""), exit_code: if doubts.is_empty() { 0 } else { 1 } }
     }
   }
@@ -85,7 +85,7 @@ fn main() -> u8 {
   // An answer about a trace with doubts never passes for certain.
   claim if result == 0 {
     after replay returned processes {
-      any reports.doubts(checked) returned doubts {
+      any reports.doubt_lines(checked) returned doubts {
         identical(checked, processes) and doubts.is_empty()
       } or Stderr.write returned :done
     }

@@ -139,7 +139,7 @@ fn Growth.row(self) -> List<Text> {
 }
 
 // Returns a line for each doubt, in the order of the trace's lines.
-pub fn doubts(processes: [Process]) -> List<Text> {
+pub fn doubt_lines(processes: [Process]) -> List<Text> {
   var found = List<(Int, Text)>()
   for process in processes {
     for doubt in queries.doubts(process.steps) {

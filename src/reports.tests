@@ -274,13 +274,13 @@ test "check agrees with the model" (story: Story) {
     }
   }
 
-  expect doubts(replayed(story)) == expected.sorted_by(each => each.0).map(each => each.1)
+  expect doubt_lines(replayed(story)) == expected.sorted_by(each => each.0).map(each => each.1)
 }
 
 // The trace doesn't say that a lower id went first, so an answer that rests on that needs a doubt.
 test "if check finds no tie, no answer depends on the threads' ids" (story: Story) {
   processes = replayed(story)
-  if doubts(processes).any(doubt => doubt.contains("has the same time")) { return }
+  if doubt_lines(processes).any(doubt => doubt.contains("has the same time")) { return }
 
   flipped =
     replay(plan_of_records(story.records().map(each => Record { ..each, tid: 9 - each.tid })))
@@ -306,7 +306,7 @@ test "check lists each of a process's ties once, and not times that are only clo
     "1799999999.123456784 1/3 3 drop bounding lease",
     "1799999999.123456784 1/2 3 fork 6",
   ]))
-  expect doubts(processes).map(doubt => copy doubt.cut(',').0) == [
+  expect doubt_lines(processes).map(doubt => copy doubt.cut(',').0) == [
     "line 2: the drop by 1/2 has the same time as the drop by 1/3 (line 3)",
     "line 7: the drop by 1/3 has the same time as the fork by 1/2 (line 8)",
   ]
