@@ -105,7 +105,7 @@ pub fn Plan.of(take events: List<Event>) -> Plan fails BadTrace {
 
   check_reused_pids(scripts)
   plan = Plan { scripts, threads, child_by_line }
-  check_setuids(plan.scripts, plan.founders())
+  check_setuids(plan.scripts, plan.founders_or_refuse())
   plan
 }
 
@@ -176,8 +176,9 @@ fn check_reused_pids(scripts: [Script]) {
 }
 
 // Returns the position of each process's founder: the one with a `start` that it is, or descends
-// from. Processes that fork each other at the same time have none, and pass every other check.
-fn Plan.founders(self) -> List<Int> {
+// from. Processes that fork each other at the same time have none. They pass every other check, so
+// their trace is refused here.
+fn Plan.founders_or_refuse(self) -> List<Int> {
   var founders = List<Int?>(), pending = List<Int>()
   for process, script in @scripts {
     is_started = script.events[0].action is :start(_, _)
@@ -193,8 +194,13 @@ fn Plan.founders(self) -> List<Int> {
     }
   }
 
-  orphan = @scripts[founders.find(none) else return founders.filter_map(each => each)]
-  fail bad(orphan.events[0].value, "process {orphan.pid} doesn't descend from one that has a start")
+  if founders.find(none) is some(process) {
+    orphan = @scripts[process]
+    problem = "process {orphan.pid} doesn't descend from one that has a start"
+    fail bad(orphan.events[0].value, problem)
+  }
+
+  founders.filter_map(founder => founder)
 }
 
 // What a setuid does depends on the ids before it, and only a founder's `start` can give those.
