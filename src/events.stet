@@ -57,6 +57,9 @@ pub fn parse(input: [u8]) -> List<Event> fails BadTrace | NoEvents {
     (bytes, after) = rest.cut('\n')
     words = words_of(bytes)
     is_skipped = words.is_empty() or words[0].starts_with("#")
+
+    // If a trace has only comments and blank lines, what matters is that it has no events, and not
+    // that its last line has no newline.
     if after is none and is_skipped and events.is_empty() { break }
 
     // Half of a line can look like a whole one, as "fork 12" does when it's cut from "fork 123".
@@ -143,12 +146,7 @@ fn parse_action(word: Str, operands: [Text]) -> Action {
       [bits] = operands else fail usage("securebits BITS")
       :change(:securebits(parse_bits(bits)))
     }
-    "setuid" => {
-      var fields = Fields.of(operands)
-      uids = parse_user_ids(edit fields)
-      fields.finish()
-      :change(:setuid(uids))
-    }
+    "setuid" => :change(:setuid(parse_setuid(operands)))
     "exit" => if operands.is_empty() { :exit } else { fail usage("nothing after exit") }
     else => fail not_a("kind of event", word)
   }
@@ -173,6 +171,13 @@ fn parse_credentials(words: [Text]) -> Credentials {
   credentials else fail BadLine {
     problem: "effective has to be within permitted, and ambient within permitted and inheritable",
   }
+}
+
+fn parse_setuid(words: [Text]) -> UserIds {
+  var fields = Fields.of(words)
+  uids = parse_user_ids(edit fields)
+  fields.finish()
+  uids
 }
 
 fn parse_user_ids(edit fields: Fields) -> UserIds {
