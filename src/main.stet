@@ -12,6 +12,7 @@ import ./replay { replay }
 import ./reports { BeforeTrace, NoProcess }
 
 // An answer with no rows reads as an all-clear, so every answer has to rest on some events.
+// Help is the one exception, since it answers nothing about a trace.
 claim before io.with_stdout(_) {
   (last events.parse returned parsed and parsed.size > 0)
     or any cli.read<Command>(_, _, _, _, _) failed stop { stop.reason is :help }
@@ -45,13 +46,21 @@ Command is cli.Cli
 Who is cli.Cli { after as "--after TIME", set as "--set" }
 Show is cli.Cli { at as "--at TIME", pid as "--pid PID" }
 
+// The claims spell out their own numbers, so that a slip in this table is found.
+table Exit     | code: u8 {
+  success      | 0
+  found_doubts | 1
+  refused      | 2  // std/cli gives this for a wrong command line too.
+  output_lost  | 3
+}
+
 fn load(trace: cli.FileOrDash) -> List<Process> {
   plan = Plan.of(events.parse(io.reader_or_stdin(trace.path()).read_all()))
   replay(plan)
 }
 
-// What to print, and the exit code if all of it is printed.
-data Answer { output: Text, exit_code: u8 }
+// What to print, and how to exit if all of it is printed.
+data Answer { output: Text, exit: Exit }
 
 // Answers a question about a trace, which mustn't pass for certain if it isn't.
 fn warn_and_report<E>(trace: cli.FileOrDash, report: fn([Process]) -> Text fails E) -> Answer {
@@ -61,7 +70,7 @@ fn warn_and_report<E>(trace: cli.FileOrDash, report: fn([Process]) -> Text fails
   warning =
     "capreplay: warning: check lists {count.with_noun("doubt", "doubts")} about this trace\n"
   is_warning_lost = count > 0 and Stderr.write(warning) is not :done
-  Answer { output, exit_code: if is_warning_lost { 3 } else { 0 } }
+  Answer { output, exit: if is_warning_lost { :output_lost } else { :success } }
 }
 
 fn answer(command: Command) -> Answer {
@@ -76,7 +85,10 @@ fn answer(command: Command) -> Answer {
     :grew(trace) => warn_and_report(trace, reports.grew)
     :check(trace) => {
       doubts = reports.doubt_lines(load(trace))
-      Answer { output: doubts.join(""), exit_code: if doubts.is_empty() { 0 } else { 1 } }
+      Answer {
+        output: doubts.join(""),
+        exit: if doubts.is_empty() { :success } else { :found_doubts },
+      }
     }
   }
 }
@@ -96,36 +108,36 @@ fn main() -> u8 {
 
   command = cli.read<Command>("capreplay", reject_repeats: true, prints_help: false) catch e {
     if e.reason is not :help { return cli.report(e) }
-    return print(e.help.map(line => "{line.unquoted()}\n").join(""), 0)
+    return print(e.help.map(line => "{line.unquoted()}\n").join(""), :success)
   }
 
-  Answer { output, exit_code } = answer(command) catch e {
+  Answer { output, exit } = answer(command) catch e {
     return match e {
       cli.Error(mistake) => cli.report(mistake)
-      BadTrace(bad) => complain(2, "line {bad.line}: {bad.problem}")
-      NoEvents(_) => complain(2, "the trace has no events")
-      NoProcess(unseen) => complain(2, "the trace has no process {unseen.pid}")
+      BadTrace(bad) => complain(:refused, "line {bad.line}: {bad.problem}")
+      NoEvents(_) => complain(:refused, "the trace has no events")
+      NoProcess(unseen) => complain(:refused, "the trace has no process {unseen.pid}")
       BeforeTrace(early) => complain(
-        2,
+        :refused,
         "{time_text(early.time)} is before the trace, which begins at {time_text(early.earliest)}",
       )
-      io.Error(reason) => complain(2, "{reason}")
-      NoAnswer(_) => complain(3, "the replay was interrupted")
+      io.Error(reason) => complain(:refused, "{reason}")
+      NoAnswer(_) => complain(:output_lost, "the replay was interrupted")
     }
   }
 
-  print(output, exit_code)
+  print(output, exit)
 }
 
-// Returns that exit code, unless some of the output was lost.
-fn print(output: Str, exit_code: u8) -> u8 {
+// Returns that exit's code, unless some of the output was lost.
+fn print(output: Str, exit: Exit) -> u8 {
   io.with_stdout(add => add(output)) catch e {
-    return complain(3, "the output is incomplete: {e.text()}")
+    return complain(:output_lost, "the output is incomplete: {e.text()}")
   }
 
-  exit_code
+  exit.code
 }
 
-fn complain(exit_code: u8, message: Str) -> u8 {
-  io.report(exit_code, "capreplay: {system.unquoted_line(message)}")
+fn complain(exit: Exit, message: Str) -> u8 {
+  io.report(exit.code, "capreplay: {system.unquoted_line(message)}")
 }
