@@ -46,7 +46,7 @@ Command is cli.Cli
 Who is cli.Cli { after as "--after TIME", set as "--set" }
 Show is cli.Cli { at as "--at TIME", pid as "--pid PID" }
 
-// The claims spell out their own numbers, so that a slip in this table is found.
+// The claims and the tests spell out their own numbers, so that a slip in this table is found.
 table Exit     | code: u8 {
   success      | 0
   found_doubts | 1
